@@ -1,0 +1,58 @@
+// Notes, pitches, and the rule that a tube's pitch falls with its length squared.
+
+// Notes are counted in semitones, as in MIDI, so 60 is middle C and 69 is the A of 440 Hz.
+pub type Note = Int where 0 <= it <= 180
+
+// Pitches are whole thousandths of a hertz, so that the rules about them are exact.
+pub type Millihertz = Int
+
+pub type Hundredths = Decimal(2)
+pub type TestHertz = Hundredths where 20.00 <= it <= 10000.00, "Enter a pitch from 20 to 10,000 Hz."
+pub type TestLength = Int where 50 <= it <= 3000, "Enter whole millimeters, from 50 to 3,000."
+
+// One measured piece of the pipe, from which every other length and pitch follows.
+pub data TestPiece { length: TestLength, hertz: TestHertz }
+
+const letters: List<Text> = ["C", "C♯", "D", "E♭", "E", "F", "F♯", "G", "A♭", "A", "B♭", "B"]
+
+pub fn letter_of(note: Int) -> Text { letters[note.floor_mod(12)] }
+
+pub fn name_of(note: Int) -> Text { "{letter_of(note)}{note.floor_div(12) - 1}" }
+
+pub fn of_note(note: Note) -> Millihertz {
+  (440_000.0 * (F64(note - 69) / 12.0).exp2()).round().to_int() else panic("a note has a pitch")
+}
+
+pub fn in_hertz(pitch: Millihertz) -> F64 { F64(pitch) / 1000.0 }
+
+// How far a pitch is above a note, in hundredths of a semitone.
+pub fn cents_above(pitch: Millihertz, note: Int) -> Int {
+  cents = 1200.0 * (F64(pitch) / 440_000.0).log2() - 100.0 * F64(note - 69)
+  cents.round().to_int() else panic("a pitch is above zero")
+}
+
+pub fn nearest_note(pitch: Millihertz) -> Int { (cents_above(pitch, 0) + 50).floor_div(100) }
+
+pub fn TestPiece.pitch(self) -> Millihertz { @hertz.units * 10 }
+
+// Pitch times length squared is the same for every tube that's cut from one pipe.
+pub fn TestPiece.constant(self) -> Int { @pitch() * @length * @length }
+
+pub fn TestPiece.pitch_at(self, length: Int) -> Millihertz {
+  require length > 0
+  claim result * (length * length) <= @constant() < (result + 1) * (length * length)
+
+  @constant() / (length * length)
+}
+
+// The whole number of millimeters that's nearest to the exact length for a pitch.
+pub fn TestPiece.length_for(self, pitch: Millihertz) -> Int {
+  require pitch > 0
+
+  // Half a millimeter more would be flat, and half a millimeter less wouldn't.
+  claim 4 * @constant() < (2 * result + 1) * (2 * result + 1) * pitch
+  claim result == 0 or (2 * result - 1) * (2 * result - 1) * pitch <= 4 * @constant()
+
+  half_millimeters = (4 * @constant() / pitch).isqrt()
+  (half_millimeters + 1) / 2
+}
