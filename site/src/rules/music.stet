@@ -1,0 +1,61 @@
+// Which notes a chime has. The scale says which are allowed, and the mood chooses among them.
+
+// A number of semitones above the chime's lowest note.
+pub type Interval = Int where 0 <= it <= widest_interval
+
+pub const widest_interval = 26
+pub const fewest_tubes = 3
+pub const most_tubes = 8
+
+pub type TubeCount = Int where fewest_tubes <= it <= most_tubes
+
+pub table Scale    | label: Str         | steps: List<Int> {
+  major_pentatonic | "Major pentatonic" | [0, 2, 4, 7, 9]
+  minor_pentatonic | "Minor pentatonic" | [0, 3, 5, 7, 10]
+  hirajoshi        | "Hirajōshi"        | [0, 2, 3, 7, 8]
+  hijaz            | "Hijaz"            | [0, 1, 4, 5, 7, 8, 10]
+  major            | "Major"            | [0, 2, 4, 5, 7, 9, 11]
+  minor            | "Minor"            | [0, 2, 3, 5, 7, 8, 10]
+  lydian           | "Lydian"           | [0, 2, 4, 6, 7, 9, 11]
+  whole_tone       | "Whole tone"       | [0, 2, 4, 6, 8, 10]
+}
+
+// A mood's wishes are the intervals that it would like, with those that matter most first.
+pub table Mood | label: Str | hint: Str         | is_dark: Bool | wishes: [Int; 8] {
+  haunted      | "Haunted"  | "uneasy clashes"  | true          | [0, 6, 13, 1, 8, 11, 18, 15]
+  solemn       | "Solemn"   | "open fifths"     | true          | [0, 7, 12, 19, 5, 17, 24, 10]
+  wistful      | "Wistful"  | "soft thirds"     | true          | [0, 3, 7, 14, 10, 15, 12, 19]
+  serene       | "Serene"   | "a settled chord" | false         | [0, 7, 4, 9, 12, 14, 2, 16]
+  dreamy       | "Dreamy"   | "floating ninths" | false         | [0, 11, 14, 7, 18, 21, 4, 16]
+  playful      | "Playful"  | "a quick run"     | false         | [0, 2, 4, 5, 7, 9, 11, 12]
+  radiant      | "Radiant"  | "a wide fanfare"  | false         | [0, 4, 7, 12, 16, 19, 24, 21]
+}
+
+pub fn Scale.has(self, interval: Int) -> Bool { @steps.has(interval % 12) }
+
+// The chime's intervals, from the lowest up. Each wish gets the nearest note that's still free.
+pub fn intervals(scale: Scale, mood: Mood, count: TubeCount) -> List<Interval> {
+  claim result.size == count
+  claim every interval in result { scale.has(interval) }
+  claim every i in 1..result.size { result[i - 1] < result[i] }
+
+  var chosen = List<Interval>()
+  for wish in mood.wishes[..count] {
+    next = nearest_free(scale, chosen, wish, mood.is_dark)
+    chosen.insert(chosen.find_where(other => other > next) else chosen.size, next)
+  }
+
+  chosen
+}
+
+fn nearest_free(scale: Scale, taken: [Interval], wish: Int, leans_lower: Bool) -> Interval {
+  claim scale.has(result) and not taken.has(result)
+
+  var free = List<Interval>()
+  for interval in 0..=widest_interval {
+    if scale.has(interval) and not taken.has(interval) { free.push(interval) }
+  }
+
+  free.min_by(interval => ((interval - wish).abs(), leans_lower == (interval > wish)))
+    else panic("every scale has more notes than a chime has tubes")
+}
