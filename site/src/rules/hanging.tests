@@ -1,0 +1,39 @@
+import ./pitch { TestPiece }
+
+fn fanfare() -> Hanging {
+  pipe = plan.Pipe { test_piece: TestPiece { length: 400, hertz: 880.00 }, stock: [2000], kerf: 2 }
+  wish = plan.Wish { scale: :major, mood: :radiant, root: 69, count: 4 }
+  hang(plan.grow(pipe, wish) else panic("it fits"), 20)
+}
+
+test "tubes of 566, 504, 462 and 400 mm hang from their nodes, with their middles level" {
+  chime = fanfare()
+  expect chime.tubes.map(hung => hung.hole) == [127, 113, 103, 90]
+  expect chime.tubes.map(hung => hung.top) == [60, 91, 112, 143]
+  expect (chime.striker_drop, chime.sail_drop) == (383, 696)
+}
+
+test "the two heaviest of four tubes face each other" {
+  expect fanfare().tubes.map(hung => hung.seat) == [0, 2, 1, 3]
+}
+
+test "a perfect balance is found where there is one" {
+  lengths = [600, 500, 400, 300, 200, 100]
+  places = List.filled_by(6, seat => vector.at_turn(F64(seat) / 6.0))
+  expect lean(lengths, balanced_seats(lengths), places) < 0.001
+}
+
+test "every tube gets a seat of its own" (lengths: [u8; 5]) {
+  expect balanced_seats(lengths.map(length => Int(length))).sorted() == [0, 1, 2, 3, 4]
+}
+
+test "in every ring, the tubes are apart and the striker can't pass between them" {
+  for count in 3..=8 {
+    for diameter in 5..=100 {
+      ring = ring_for(count, diameter)
+      gap = 2.0 * F64(ring.radius) * (180.0 / F64(count)).to_radians().sin() - F64(diameter)
+      expect 20.0 < gap < F64(ring.striker_diameter())
+      expect ring.striker_diameter() + diameter < 2 * ring.radius < ring.disc_diameter() - diameter
+    }
+  }
+}
