@@ -7,7 +7,7 @@ import ./vector { Vector }
 const headroom = 60
 const sail_clearance = 70
 
-pub type Diameter = Int where 5 <= it <= 100, "Enter whole millimeters, from 5 to 100."
+pub type Diameter = Int where 5 <= it <= 100
 
 // Tubes are numbered from 1, longest first, and seats from 0, clockwise as seen from above. `top`
 // is the drop to the tube's upper end, and `hole` is measured from that end.

@@ -1,4 +1,5 @@
 // Which notes a chime has. The scale says which are allowed, and the mood chooses among them.
+import json { Json }
 
 // A number of semitones above the chime's lowest note.
 pub type Interval = Int where 0 <= it <= widest_interval
@@ -30,6 +31,9 @@ pub table Mood | label: Str | hint: Str         | is_dark: Bool | wishes: [Int; 
   playful      | "Playful"  | "a quick run"     | false         | [0, 2, 4, 5, 7, 9, 11, 12]
   radiant      | "Radiant"  | "a wide fanfare"  | false         | [0, 4, 7, 12, 16, 19, 24, 21]
 }
+
+pub Scale is Json
+pub Mood is Json
 
 pub fn Scale.has(self, interval: Int) -> Bool { @steps.has(interval % 12) }
 

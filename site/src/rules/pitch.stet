@@ -7,8 +7,8 @@ pub type Note = Int where 0 <= it <= 180
 pub type Millihertz = Int
 
 pub type Hundredths = Decimal(2)
-pub type TestHertz = Hundredths where 20.00 <= it <= 10000.00, "Enter a pitch from 20 to 10,000 Hz."
-pub type TestLength = Int where 50 <= it <= 3000, "Enter whole millimeters, from 50 to 3,000."
+pub type TestHertz = Hundredths where 20.00 <= it <= 10000.00
+pub type TestLength = Int where 50 <= it <= 3000
 
 // One measured piece of the pipe, from which every other length and pitch follows.
 pub data TestPiece { length: TestLength, hertz: TestHertz }

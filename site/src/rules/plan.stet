@@ -8,7 +8,7 @@ pub const highest_note = 108
 pub const shortest_tube = 80
 
 pub type Root = Int where 0 <= it <= highest_note
-pub type Kerf = Int where 0 <= it <= 20, "Enter whole millimeters, from 0 to 20."
+pub type Kerf = Int where 0 <= it <= 20
 
 // All lengths are in millimeters. The kerf is what the saw takes at each cut.
 pub data Pipe { test_piece: TestPiece, stock: List<Size>, kerf: Kerf }

@@ -1,0 +1,33 @@
+import json
+import test_tabs { BrowserTab, css, open_tab }
+import ./rules/design { Design }
+
+// A chime that's easy to work out by hand. A5 is 400 mm, so A4 is 566, C♯5 is 504 and E5 is 462.
+pub const fanfare = Design {
+  stock: [1100, 900],
+  test_length: 400,
+  test_hertz: 880.00,
+  kerf: 2,
+  diameter: 20,
+  scale: :major,
+  mood: :radiant,
+  size: 15,
+  count: 4,
+}
+
+pub fn open_with(saved: Design) -> BrowserTab {
+  tab = open_tab("/")
+  tab.store(:local, "design", json.encode(saved))
+  tab
+}
+
+pub fn enter(tab: BrowserTab, field: Str, text: Str) {
+  tab.type(field, text)
+  tab.press_in(field, "enter")
+}
+
+// The cells under a heading in the table of tubes.
+pub fn column(tab: BrowserTab, heading: Str) -> List<Text> {
+  at = tab.texts(css(".tubes thead th")).find(heading) else panic("no such column")
+  tab.texts(css(".tubes tbody tr > :nth-child({at + 1})"))
+}

@@ -1,0 +1,165 @@
+// Where a person describes the pipe that she has.
+import icons { Icon }
+import widgets/toasts
+import ../bench
+import ../rules/design { PieceLength, most_pieces }
+import ../rules/entry
+import ../rules/hanging { Diameter }
+import ../rules/pitch { TestHertz, TestLength }
+import ../rules/plan { Kerf }
+import ./words
+
+pub view PipeForm() {
+  <section id="pipe">
+    <h2>"Your pipe"</h2>
+    <Stock/>
+    <TestPieceFields/>
+    <div class="fields">
+      <Measure
+        label="Outside diameter"
+        shown="{bench.chosen.diameter}"
+        on.enter={set_diameter(value)}
+      />
+      <Measure label="Saw loss per cut" shown="{bench.chosen.kerf}" on.enter={set_kerf(value)}/>
+    </div>
+  </section>
+}
+
+view Stock() {
+  <div class="group">
+    <h3>"Lengths on hand"</h3>
+    <div class="fields" tabindex="-1">
+      for piece, length in bench.chosen.stock key piece { <Piece piece={piece} length={length}/> }
+      if bench.chosen.stock.size < most_pieces { <AnotherPiece/> }
+    </div>
+    if bench.chosen.stock.size == most_pieces {
+      <p class="muted">"That's as many as the page takes. If you have more, list the longest."</p>
+    }
+  </div>
+}
+
+view Piece(piece: Int, length: Int) {
+  live name = words.piece_name(piece)
+
+  <div class="input piece">
+    <b aria-hidden="true">{@name}</b>
+    <input
+      aria-label="Length of piece {@name}"
+      inputmode="numeric"
+      value="{length}"
+      on.change={bench.resize_piece(piece, read_piece(value) else return)}
+    />
+    "mm"
+    <button
+      class="ghost icon small"
+      aria-label="Remove piece {@name}"
+      on.click={bench.remove_piece(piece)}
+    >
+      <Icon name={icons.x}/>
+    </button>
+  </div>
+}
+
+view AnotherPiece() {
+  var typed = ""
+
+  fn add() {
+    bench.add_piece(read_piece(@typed) else return)
+    @typed = ""
+  }
+
+  <form on.submit={add()}>
+    <div class="input another">
+      <input
+        aria-label="Length of another piece"
+        placeholder="Another"
+        inputmode="numeric"
+        value={edit @typed}
+      />
+      "mm"
+      <button class="ghost icon small" aria-label="Add piece"><Icon name={icons.plus}/></button>
+    </div>
+  </form>
+}
+
+view TestPieceFields() {
+  live heard = bench.pipe.test_piece.pitch()
+  live note = pitch.nearest_note(@heard)
+
+  <div class="group">
+    <h3>"Test piece"</h3>
+    <p class="muted">
+      "Hold a scrap of the same pipe a quarter of the way down, tap its middle, and read the "
+      "lowest tone on a tuner app. About 400 mm works well."
+    </p>
+    <div class="fields">
+      <Measure
+        label="Test length"
+        shown="{bench.chosen.test_length}"
+        on.enter={set_test_length(value)}
+      />
+      <Measure
+        label="Test pitch"
+        unit="Hz"
+        shown="{bench.chosen.test_hertz}"
+        on.enter={set_test_pitch(value)}
+      />
+      <p id="test-note">
+        "{pitch.name_of(@note)}, {words.cents(pitch.cents_above(@heard, @note))}"
+      </p>
+    </div>
+  </div>
+}
+
+// The field goes back to `shown` if what's entered isn't taken, so it always agrees with the plan.
+view Measure(label: Str, shown: Str, on.enter: Text, unit: Str = "mm") {
+  <label>
+    {label}
+    <span class="input">
+      <input aria-label={label} inputmode="decimal" value={shown} on.change={on.enter(value)}/>
+      {unit}
+    </span>
+  </label>
+}
+
+fn read_piece(typed: Str) -> PieceLength? {
+  if entry.whole(typed) is some(number) and PieceLength.of(number) is some(length) { return length }
+  advise("A piece's length is in whole millimeters, from 1 to 12,000.")
+  none
+}
+
+fn set_test_length(typed: Str) {
+  if entry.whole(typed) is some(number) and TestLength.of(number) is some(length) {
+    bench.change(it => it.test_length = length)
+  } else {
+    advise("The test length is in whole millimeters, from 50 to 3,000.")
+  }
+}
+
+fn set_test_pitch(typed: Str) {
+  if entry.hundredths(typed) is some(number) and TestHertz.of(number) is some(hertz) {
+    bench.change(it => it.test_hertz = hertz)
+  } else {
+    advise("The test pitch is in hertz, from 20 to 10,000.")
+  }
+}
+
+fn set_diameter(typed: Str) {
+  if entry.whole(typed) is some(number) and Diameter.of(number) is some(diameter) {
+    bench.change(it => it.diameter = diameter)
+  } else {
+    advise("The diameter is in whole millimeters, from 5 to 100.")
+  }
+}
+
+fn set_kerf(typed: Str) {
+  if entry.whole(typed) is some(number) and Kerf.of(number) is some(kerf) {
+    bench.change(it => it.kerf = kerf)
+  } else {
+    advise("The saw loss is in whole millimeters, from 0 to 20. Round it up.")
+  }
+}
+
+fn advise(advice: Str) {
+  toasts.show("That wasn't used. {advice}", kind: :warning, duration: 8s)
+}

@@ -1,0 +1,56 @@
+// Every figure that's needed to make each tube.
+import fields
+import extra/data_table
+import ../rules/hanging { Hanging, HungTube }
+import ../rules/pitch
+import ./words
+
+pub data Row {
+  number: Int,
+  note: Text,
+  piece: Text,
+  length: Text,
+  hole: Text,
+  cord: Text,
+  hertz: Text,
+  tuning: Text,
+}
+
+pub Row is fields.Fields
+
+fn row_for(hung: HungTube) -> Row {
+  tube = hung.tube
+  Row {
+    number: hung.number,
+    note: pitch.name_of(tube.note),
+    piece: words.piece_name(tube.piece),
+    length: words.mm(tube.length),
+    hole: words.mm(hung.hole),
+    cord: words.mm(hung.cord()),
+    hertz: "{pitch.in_hertz(tube.pitch).to_fixed(1)} Hz",
+    tuning: words.cents(pitch.cents_above(tube.pitch, tube.note)),
+  }
+}
+
+pub view TubeTable(chime: Hanging) {
+  live columns = [
+    data_table.column("note", "Tube", sortable: false),
+    data_table.column("piece", "From", sortable: false),
+    data_table.column("length", "Length", sortable: false, numeric: true),
+    data_table.column("hole", "Hole", sortable: false, numeric: true),
+    data_table.column("cord", "Cord", sortable: false, numeric: true),
+    data_table.column("hertz", "Pitch", sortable: false, numeric: true),
+    data_table.column("tuning", "Tuning", sortable: false, numeric: true),
+  ]
+  live table = data_table.table(chime.tubes.map(row_for), row => "{row.number}", @columns)
+
+  <data_table.Table table={@table} label="Tubes" class="tubes">
+    view cell(row, field) {
+      match field {
+        "note" => "{row.number} · {row.note}"
+        "length" => <b>{row.length}</b>
+        else => "{@table.cell_text(row, field)}"
+      }
+    }
+  </data_table.Table>
+}
