@@ -5,6 +5,9 @@
 :root {
   --font-heading: "Iowan Old Style", "Palatino Linotype", Palatino, Georgia, "Liberation Serif", serif;
   --paper: light-dark(#fbf7f0, #1b1816);
+  --metal: #b9c2cb;
+  --metal-shine: #fbfdff;
+  --metal-shade: #636e7b;
   --wood: #b98652;
   --dark-wood: #7c5230;
 }

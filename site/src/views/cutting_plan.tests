@@ -1,0 +1,28 @@
+import test_tabs { BrowserTab, css }
+import ../helpers { enter, fanfare, open_with }
+
+with test_tabs
+
+fn width(tab: BrowserTab, selector: Str) -> Text {
+  tab.attribute(css("#cutting {selector}"), "style") else "none"
+}
+
+test "each piece's cuts, saw loss and offcut add up to it" {
+  tab = open_with(fanfare)
+  enter(tab, "Length of another piece", "275")
+  enter(tab, "Saw loss per cut", "3")
+  expect tab.texts(css(".sums b")) == ["A · 1,100 mm", "B · 900 mm", "C · 275 mm"]
+  expect tab.texts(css(".sums span")) == [
+    "566 + 504 + 6 to the saw, 24 mm left",
+    "462 + 400 + 6 to the saw, 32 mm left",
+    "not needed",
+  ]
+}
+
+test "the pieces and their cuts are drawn to scale" {
+  tab = open_with(fanfare)
+  expect tab.texts(css("#cutting li:nth-child(2) .cut")) == ["E5", "A5"]
+  expect width(tab, "li:nth-child(2) .bar").contains(" 81.82%")
+  expect width(tab, "li:nth-child(2) .cut:first-child").contains(" 51.33%")
+  expect width(tab, "li:nth-child(2) .kerf:last-child").contains(" 0.22%")
+}
