@@ -13,10 +13,13 @@
 }
 
 body { margin: 0; background: var(--paper) }
-h2 { font-size: 1.6rem; font-weight: 500 }
-h3 { font-family: var(--font-sans); font-size: 0.95rem }
+h1, h2, h3, p, figure { margin: 0 }
+h1 { font-size: clamp(1.8rem, 3.2vw, 2.6rem); font-weight: 500 }
+h2 { font: 500 1.6rem / 1.2 var(--font-heading) }
+h3 { font-size: 0.95rem }
 
-.workshop { min-width: 0; padding: 0 clamp(1rem, 3vw, 3rem) }
+.workshop { container-type: inline-size; min-width: 0; padding: 0 clamp(1rem, 3vw, 3rem) }
+.workshop > header { padding-top: 2rem }
 
 .workshop > section {
   display: grid;

@@ -1,12 +1,18 @@
 // Chimes from One Pipe: grow a set of wind chimes, hear it, and get a plan to cut and hang it.
 import widgets/toasts
 import ./bench
+import ./views/controls { Controls }
 import ./views/cutting_plan { CuttingPlan }
 import ./views/pipe_form { PipeForm }
 
 view Page() {
   <main>
     <div class="workshop">
+      <header>
+        <h1>"Chimes from One Pipe"</h1>
+        <p class="muted">"Turn the dials and hear your wind chime before you saw it."</p>
+      </header>
+      <Controls/>
       <PipeForm/>
       if bench.grown is some(cuts) and bench.chime is some(chime) {
         <CuttingPlan cuts={cuts} chime={chime}/>

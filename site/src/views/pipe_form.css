@@ -9,5 +9,6 @@
 }
 
 .fields input { min-width: 0; width: 100% }
-.piece b { color: var(--primary-text) }
+.piece b { padding-left: 0.6rem; color: var(--primary-text) }
+#test-note { padding-bottom: 0.3rem }
 .another { border-style: dashed; background: none }

@@ -49,7 +49,7 @@ view Piece(piece: Int, length: Int) {
       value="{length}"
       on.change={bench.resize_piece(piece, read_piece(value) else return)}
     />
-    "mm"
+    <span>"mm"</span>
     <button
       class="ghost icon small"
       aria-label="Remove piece {@name}"
@@ -76,7 +76,7 @@ view AnotherPiece() {
         inputmode="numeric"
         value={edit @typed}
       />
-      "mm"
+      <span>"mm"</span>
       <button class="ghost icon small" aria-label="Add piece"><Icon name={icons.plus}/></button>
     </div>
   </form>
@@ -117,7 +117,7 @@ view Measure(label: Str, shown: Str, on.enter: Text, unit: Str = "mm") {
     {label}
     <span class="input">
       <input aria-label={label} inputmode="decimal" value={shown} on.change={on.enter(value)}/>
-      {unit}
+      <span>{unit}</span>
     </span>
   </label>
 }

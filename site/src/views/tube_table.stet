@@ -44,7 +44,7 @@ pub view TubeTable(chime: Hanging) {
   ]
   live table = data_table.table(chime.tubes.map(row_for), row => "{row.number}", @columns)
 
-  <data_table.Table table={@table} label="Tubes" class="tubes">
+  <data_table.Table table={@table} label="Tubes to cut" class="tubes" cards={false}>
     view cell(row, field) {
       match field {
         "note" => "{row.number} · {row.note}"

@@ -1,0 +1,72 @@
+// The dials and the choice of scale, which regrow the chime as they're changed.
+import ../bench
+import ../rules/design { largest_size }
+import ../rules/music { Mood, Scale, fewest_tubes, most_tubes }
+import ../rules/pitch
+import ./dial { Dial }
+import ./words { mm }
+
+pub view Controls() {
+  <section aria-label="The chime's notes">
+    <div class="dials">
+      <MoodDial/>
+      <SizeDial/>
+      <TubesDial/>
+    </div>
+    <div class="scales" role="group" aria-label="Scale">
+      for scale in Scale.all {
+        <button
+          class="small"
+          aria-pressed={scale == bench.chosen.scale}
+          on.click={bench.change(it => it.scale = scale)}
+        >
+          {scale.label}
+        </button>
+      }
+    </div>
+  </section>
+}
+
+view MoodDial() {
+  mood = bench.chosen.mood
+
+  <Dial
+    id="mood"
+    label="Mood"
+    setting={Int(mood)}
+    last={Mood.all.size - 1}
+    reading={mood.label}
+    detail={mood.hint}
+    on.turn={bench.change(it => it.mood = Mood.all[value])}
+  />
+}
+
+view SizeDial() {
+  <Dial
+    id="size"
+    label="Size"
+    setting={bench.chosen.size}
+    last={largest_size}
+    reading={mm(bench.pipe.length_of(bench.wish.root))}
+    detail="down to {pitch.name_of(bench.wish.root)}"
+    on.turn={bench.change(it => it.size = value)}
+  />
+}
+
+view TubesDial() {
+  count = bench.chosen.count
+  kept = bench.grown?.tubes.size else 0
+
+  <Dial
+    id="count"
+    label="Tubes"
+    setting={count}
+    first={fewest_tubes}
+    last={most_tubes}
+    reading="{count}"
+    detail={
+      if kept == count { "all fit" } else if kept == 0 { "no set fits" } else { "only {kept} fit" }
+    }
+    on.turn={bench.change(it => it.count = value)}
+  />
+}

@@ -1,0 +1,48 @@
+import test_tabs { BrowserTab, css }
+import ../helpers { column, fanfare, open_with }
+import ../rules/design { Design }
+
+with test_tabs
+
+const roomy = Design { ..fanfare, stock: [9000] }
+
+// The middle of a dial is at (0, 0), and its edge is 50 away.
+fn point(tab: BrowserTab, x: F64, y: F64) { tab.point_at(css("#size-dial svg"), x, y) }
+
+test "each dial, and the scale, regrows the chime" {
+  tab = open_with(roomy)
+  tab.type("Mood", "5")
+  expect column(tab, "Tube") == ["1 · A4", "2 · B4", "3 · C♯5", "4 · D5"]
+  tab.click("Minor")
+  tab.type("Tubes", "3")
+  tab.type("Size", "3")
+  expect column(tab, "Tube") == ["1 · A5", "2 · B5", "3 · D6"]
+  expect tab.texts(css(".dial strong"))[..3] == ["Playful", "400 mm", "3"]
+  expect tab.texts(css(".dial small"))[..3] == ["a quick run", "down to A5", "all fit"]
+  expect tab.texts(css(".scales [aria-pressed=true]")) == ["Minor"]
+}
+
+test "a knob follows a drag, stops at its end, and stays once it's let go" {
+  tab = open_with(roomy)
+  point(tab, 0.0, -40.0)
+  expect tab.value("Size") == "15"
+  tab.pointer_down()
+  expect tab.value("Size") == "18"
+  point(tab, 40.0, 0.0)
+  expect tab.value("Size") == "30"
+  point(tab, 10.0, 40.0)
+  point(tab, -10.0, 40.0)
+  expect tab.value("Size") == "36"
+  tab.pointer_up()
+  point(tab, 40.0, 0.0)
+  expect tab.value("Size") == "36"
+  expect tab.is_focused("Size")
+}
+
+test "a press on a knob's middle doesn't turn it" {
+  tab = open_with(roomy)
+  point(tab, -2.0, 2.0)
+  tab.pointer_down()
+  tab.pointer_up()
+  expect tab.value("Size") == "15"
+}
