@@ -4,6 +4,7 @@ import ../rules/design { largest_size }
 import ../rules/music { Mood, Scale, fewest_tubes, most_tubes }
 import ../rules/pitch
 import ./dial { Dial }
+import ./verdict { Verdict }
 import ./words { mm }
 
 pub view Controls() {
@@ -24,6 +25,7 @@ pub view Controls() {
         </button>
       }
     </div>
+    <Verdict/>
   </section>
 }
 

@@ -1,0 +1,38 @@
+import test_tabs { BrowserTab, css }
+import ../helpers { column, enter, fanfare, open_with }
+import ../rules/design { Design }
+
+with test_tabs
+
+fn verdict(tab: BrowserTab) -> Text { tab.texts(css("#verdict"))[0] }
+
+test "a set that's a millimeter too long moves up, and the missing piece brings it back" {
+  tab = open_with(fanfare)
+  enter(tab, "Length of piece A", "1074")
+  expect verdict(tab) == "All 4 tubes fit your pipe, just as you dialed them."
+  enter(tab, "Length of piece A", "1073")
+  expect verdict(tab) == "Moved up 1 semitone, from A4 to B♭4, so that all 4 tubes fit your pipe."
+  expect column(tab, "Length") == ["550 mm", "490 mm", "449 mm", "389 mm"]
+  expect tab.is_visible("One more piece of 402 mm would give the set that you dialed.")
+  tab.click("Add it")
+  expect column(tab, "Length") == ["566 mm", "504 mm", "462 mm", "400 mm"]
+  expect not tab.is_visible("Add it")
+}
+
+test "a note is dropped when moving up isn't enough" {
+  tab = open_with(Design { ..fanfare, stock: [892] })
+  expect verdict(tab)
+    == "4 tubes won't fit even at the top of the range, so 1 note is dropped. "
+      + "The rest are moved up 19 semitones, from A4 to E6."
+  expect tab.is_visible("only 3 fit")
+}
+
+test "with no pipe there's no plan, and the page says how much to buy" {
+  tab = open_with(fanfare)
+  expect tab.is_visible("Cutting plan")
+  tab.click("Remove piece A")
+  tab.click("Remove piece A")
+  expect verdict(tab).starts_with("Not even three tubes")
+  expect not tab.is_visible("Cutting plan")
+  expect tab.is_visible("One more piece of 1,940 mm would give the set that you dialed.")
+}
