@@ -3,6 +3,7 @@ import widgets/toasts
 import ./bench
 import ./views/controls { Controls }
 import ./views/cutting_plan { CuttingPlan }
+import ./views/hanging_plan { HangingPlan }
 import ./views/pipe_form { PipeForm }
 
 view Page() {
@@ -16,6 +17,7 @@ view Page() {
       <PipeForm/>
       if bench.grown is some(cuts) and bench.chime is some(chime) {
         <CuttingPlan cuts={cuts} chime={chime}/>
+        <HangingPlan chime={chime}/>
       }
     </div>
     <toasts.ToastList/>
