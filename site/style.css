@@ -18,6 +18,12 @@ h1 { font-size: clamp(1.8rem, 3.2vw, 2.6rem); font-weight: 500 }
 h2 { font: 500 1.6rem / 1.2 var(--font-heading) }
 h3 { font-size: 0.95rem }
 
+main { display: grid; grid-template-columns: minmax(0, 1fr) min(56%, 54rem) }
+
+@media (width < 56rem) {
+  main { display: block }
+}
+
 .workshop { container-type: inline-size; min-width: 0; padding: 0 clamp(1rem, 3vw, 3rem) }
 .workshop > header { padding-top: 2rem }
 

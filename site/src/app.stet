@@ -5,9 +5,11 @@ import ./views/controls { Controls }
 import ./views/cutting_plan { CuttingPlan }
 import ./views/hanging_plan { HangingPlan }
 import ./views/pipe_form { PipeForm }
+import ./views/scene { Scene }
 
 view Page() {
   <main>
+    <Scene/>
     <div class="workshop">
       <header>
         <h1>"Chimes from One Pipe"</h1>

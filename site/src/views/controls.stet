@@ -1,8 +1,10 @@
 // The dials and the choice of scale, which regrow the chime as they're changed.
 import ../bench
+import ../garden
 import ../rules/design { largest_size }
 import ../rules/music { Mood, Scale, fewest_tubes, most_tubes }
 import ../rules/pitch
+import ../rules/sway { Breeze }
 import ./dial { Dial }
 import ./verdict { Verdict }
 import ./words { mm }
@@ -13,6 +15,7 @@ pub view Controls() {
       <MoodDial/>
       <SizeDial/>
       <TubesDial/>
+      <BreezeDial/>
     </div>
     <div class="scales" role="group" aria-label="Scale">
       for scale in Scale.all {
@@ -70,5 +73,17 @@ view TubesDial() {
       if kept == count { "all fit" } else if kept == 0 { "no set fits" } else { "only {kept} fit" }
     }
     on.turn={bench.change(it => it.count = value)}
+  />
+}
+
+view BreezeDial() {
+  <Dial
+    id="breeze"
+    label="Breeze"
+    setting={Int(garden.breeze)}
+    last={Breeze.all.size - 1}
+    reading={garden.breeze.label}
+    detail={garden.breeze.hint}
+    on.turn={garden.set_breeze(Breeze.all[value])}
   />
 }

@@ -1,0 +1,38 @@
+import test_tabs { BrowserTab, css, wait }
+import ./helpers { fanfare, open_with }
+import ./rules/design { Design }
+
+with test_tabs
+
+fn is_swaying(tab: BrowserTab) -> Bool {
+  before = tab.bounding_box(css("#striker")).x
+  wait(500ms)
+  (tab.bounding_box(css("#striker")).x - before).abs() > 0.1
+}
+
+fn drawn_lengths(tab: BrowserTab) -> List<F64> {
+  tab.bounding_boxes(css(".scene .tube path[fill]")).map(box => box.height)
+}
+
+test "the chime sways until the breeze is turned off" {
+  tab = open_with(fanfare)
+  tab.set_frame_rate(10)
+  wait(2s)
+  expect is_swaying(tab)
+  tab.type("Breeze", "0")
+  wait(20s)
+  expect not is_swaying(tab)
+}
+
+test "the picture regrows as the dials are turned, and keeps the tubes in proportion" {
+  tab = open_with(Design { ..fanfare, stock: [9000] })
+  tab.set_frame_rate(10)
+  tab.type("Breeze", "0")
+  wait(2s)
+  longest = drawn_lengths(tab).max() else 0.0
+  expect (longest / (drawn_lengths(tab).min() else 0.0)).is_near(566.0 / 400.0, 0.02)
+  tab.type("Size", "36")
+  tab.type("Tubes", "8")
+  wait(2s)
+  expect drawn_lengths(tab).size == 8 and (drawn_lengths(tab).max() else 0.0) > 1.3 * longest
+}

@@ -1,0 +1,17 @@
+// The garden in which the chime hangs.
+import ../bench
+import ./chime_picture { ChimePicture }
+
+pub view Scene() {
+  <div class="scene">
+    <svg
+      class="foreground"
+      viewBox="-200 -160 400 800"
+      preserveAspectRatio="xMidYMin"
+      role="img"
+      aria-label="Your chime, hanging from a branch"
+    >
+      if bench.chime is some(chime) { <ChimePicture chime={chime}/> }
+    </svg>
+  </div>
+}
