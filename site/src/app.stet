@@ -1,11 +1,14 @@
 // Chimes from One Pipe: grow a set of wind chimes, hear it, and get a plan to cut and hang it.
 import widgets/toasts
 import ./bench
+import ./speaker { Speaker, WebAudio }
 import ./views/controls { Controls }
 import ./views/cutting_plan { CuttingPlan }
 import ./views/hanging_plan { HangingPlan }
 import ./views/pipe_form { PipeForm }
 import ./views/scene { Scene }
+
+with Speaker = WebAudio {}
 
 view Page() {
   <main>

@@ -4,6 +4,7 @@ import ./hanging { Diameter }
 import ./music { Mood, Scale, TubeCount }
 import ./pitch { TestHertz, TestLength, TestPiece }
 import ./plan { Kerf, Pipe, Root, Wish }
+import ./tone { Metal }
 
 pub const most_pieces = 12
 pub const longest_piece = 12_000
@@ -27,6 +28,7 @@ pub data Design {
   test_hertz: TestHertz = 942.00,
   kerf: Kerf = 2,
   diameter: Diameter = 25,
+  metal: Metal = :aluminum,
   scale: Scale = :major_pentatonic,
   mood: Mood = :serene,
   size: ChimeSize = 19,

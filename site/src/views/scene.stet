@@ -1,6 +1,7 @@
 // The garden in which the chime hangs.
 import ../bench
 import ./chime_picture { ChimePicture }
+import ./player { Player }
 
 pub view Scene() {
   <div class="scene">
@@ -13,5 +14,6 @@ pub view Scene() {
     >
       if bench.chime is some(chime) { <ChimePicture chime={chime}/> }
     </svg>
+    if bench.chime is some(chime) { <Player chime={chime}/> }
   </div>
 }

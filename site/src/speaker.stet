@@ -1,0 +1,105 @@
+// Plays sound through Web Audio. It's behind a port so that tests can hear what's played.
+import browser
+import random
+import ./rules/pitch
+import ./rules/tone { Partial }
+
+pub port Speaker {
+  // `pan` is from -1 on the left to 1 on the right.
+  ring(partials: [Partial], pan: F64)
+
+  // Sets how hard the wind is heard to blow, from 0 to 1.
+  blow(wind: F64)
+
+  // Stops every tube that's ringing.
+  damp()
+}
+
+const tube_volume = 0.2
+const wind_volume = 0.09
+const attack_seconds = 0.002
+
+// A browser allows sound only after a click or a key press, so the mixer is made on first use.
+var opened: Mixer? = none
+
+type Mixer {
+  context: AudioContext,
+  output: DynamicsCompressorNode,
+  tubes: GainNode,
+  wind: GainNode,
+  wind_tone: BiquadFilterNode,
+}
+
+pub data WebAudio {}
+
+pub WebAudio is Speaker {
+  fn ring(self, partials: [Partial], pan: F64) {
+    mixer = open_mixer() else return
+    panner = StereoPannerNode(mixer.context, pan: pan)
+    panner.connect(mixer.tubes)
+    start = mixer.context.current_time + 0.01
+    for partial in partials { fading_sine(mixer.context, partial, start).connect(panner) }
+  }
+
+  fn blow(self, wind: F64) {
+    mixer = open_mixer() else return
+    now = mixer.context.current_time
+    mixer.wind.gain.set_target_at_time(wind_volume * wind, now, 0.2)
+    mixer.wind_tone.frequency.set_target_at_time(200.0 + 700.0 * wind, now, 0.2)
+  }
+
+  fn damp(self) { replace_tube_channel() }
+}
+
+// What's ringing fades out with the old channel, and later strikes go to a new one.
+fn replace_tube_channel() {
+  mixer = @opened else return
+  mixer.tubes.gain.set_target_at_time(0.0, mixer.context.current_time, 0.08)
+  @opened = Mixer { ..mixer, tubes: channel(mixer.context, mixer.output, tube_volume) }
+}
+
+fn open_mixer() -> Mixer? {
+  if @opened is none and window.supports("AudioContext") { @opened = Mixer(AudioContext()) }
+  @opened
+}
+
+// The compressor keeps a flurry of strikes from clipping.
+fn Mixer.new(context: AudioContext) -> Mixer {
+  output = DynamicsCompressorNode(context, threshold: -12, knee: 10, ratio: 12)
+  output.connect(context.destination)
+  wind = channel(context, output, 0.0)
+  wind_tone = BiquadFilterNode(context, type: :lowpass, frequency: 200)
+  endless_noise(context).connect(wind_tone)
+  wind_tone.connect(wind)
+  Mixer { context, output, tubes: channel(context, output, tube_volume), wind, wind_tone }
+}
+
+fn channel(context: AudioContext, output: AudioNode, volume: F64) -> GainNode {
+  node = GainNode(context, gain: volume)
+  node.connect(output)
+  node
+}
+
+fn fading_sine(context: AudioContext, partial: Partial, start: F64) -> GainNode {
+  volume = GainNode(context, gain: 0)
+  volume.gain.set_value_at_time(0.0, start)
+  volume.gain.linear_ramp_to_value_at_time(partial.gain, start + attack_seconds)
+  volume.gain.set_target_at_time(0.0, start + attack_seconds, partial.fade_seconds)
+  wave = OscillatorNode(context, frequency: pitch.in_hertz(partial.pitch))
+  wave.connect(volume)
+  wave.start(start)
+
+  // By then it's fallen to a thousandth.
+  wave.stop(start + 7.0 * partial.fade_seconds)
+  volume
+}
+
+fn endless_noise(context: AudioContext) -> AudioBufferSourceNode {
+  var rng = random.new(1)
+  samples = List.filled_by(44_100, _ => F32(2.0 * rng.float() - 1.0))
+  buffer = AudioBuffer(length: samples.size, sample_rate: 11_025)
+  buffer.copy_to_channel(samples, 0)
+  source = AudioBufferSourceNode(context, buffer: buffer, loop_value: true)
+  source.start()
+  source
+}

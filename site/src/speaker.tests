@@ -1,0 +1,83 @@
+import test_tabs { wait }
+import ./helpers { enter, fanfare, open_with }
+
+type Ear {}
+
+Ear is Speaker {
+  fn ring(self, _partials: [Partial], _pan: F64) {}
+  fn blow(self, _wind: F64) {}
+  fn damp(self) {}
+}
+
+// The pitches of 566, 504, 462 and 400 mm. The notes themselves start at 440,000.
+const fanfare_pitches = [439_511, 554_295, 659_657, 880_000]
+
+fn heard() -> List<Int> { Speaker.ring.calls.map(call => call.args.partials[0].pitch) }
+
+test "the breeze is silent until asked for, plays the plan's pitches, and can be hushed"
+    with test_tabs, Speaker = Ear {} {
+  tab = open_with(fanfare)
+  tab.set_frame_rate(10)
+  wait(10s)
+  expect heard().is_empty() and Speaker.blow.calls.is_empty()
+  tab.click("Hear it in the breeze")
+  wait(30s)
+  expect Set.of(heard()) == Set.of(fanfare_pitches)
+  tab.click("Hush")
+  count = heard().size
+  wait(10s)
+  expect heard().size == count and Speaker.blow.calls.last()?.args.wind == 0.0
+}
+
+test "a button rings its own tube, even while the breeze is hushed"
+    with test_tabs, Speaker = Ear {} {
+  tab = open_with(fanfare)
+  tab.click("Ring C♯5")
+  tab.click("Ring A4")
+  expect heard() == [554_295, 439_511]
+}
+
+test "a chime that regrows while it's heard plays its new notes in order"
+    with test_tabs, Speaker = Ear {} {
+  tab = open_with(fanfare)
+  tab.set_frame_rate(10)
+  tab.click("Hear it in the breeze")
+  tab.type("Breeze", "0")
+  wait(15s)
+  (rung, damped) = (heard().size, Speaker.damp.calls.size)
+  enter(tab, "Length of piece A", "1073")
+  wait(2s)
+
+  // These are the pitches of 550, 490, 449 and 389 mm.
+  expect heard()[rung..] == [465_454, 586_422, 698_409, 930_472]
+  expect Speaker.damp.calls.size == damped + 1
+}
+
+test "asking for the breeze in still air starts one" with test_tabs, Speaker = Ear {} {
+  tab = open_with(fanfare)
+  tab.type("Breeze", "0")
+  tab.click("Hear it in the breeze")
+  expect tab.is_visible("Gentle")
+}
+
+test "the sound stops if the chime goes" with test_tabs, Speaker = Ear {} {
+  tab = open_with(fanfare)
+  tab.click("Hear it in the breeze")
+  wait(500ms)
+  tab.click("Remove piece A")
+  tab.click("Remove piece A")
+  count = heard().size
+  wait(2s)
+  expect heard().size == count and Speaker.blow.calls.last()?.args.wind == 0.0
+}
+
+test "a real browser takes all of the sounds" with test_tabs {
+  tab = open_with(fanfare)
+  tab.point_at("Hear it in the breeze", 100.0, 20.0)  // This step needs Chromium.
+  tab.pointer_down()
+  tab.pointer_up()
+  wait(1s)
+  tab.click("Hush")
+  tab.click("Ring A5")
+  expect tab.browser_messages().is_empty()
+}
