@@ -36,3 +36,9 @@ test "the picture regrows as the dials are turned, and keeps the tubes in propor
   wait(2s)
   expect drawn_lengths(tab).size == 8 and (drawn_lengths(tab).max() else 0.0) > 1.3 * longest
 }
+
+test "the sky follows the mood" {
+  tab = open_with(fanfare)
+  tab.type("Mood", "1")
+  expect tab.count(css(".scene.mood-solemn")) == 1
+}

@@ -1,17 +1,22 @@
 // The garden in which the chime hangs.
 import ../bench
+import ../garden
 import ./chime_picture { ChimePicture }
 import ./player { Player }
+import ./scenery { Branch, Landscape, Motes }
 
 pub view Scene() {
-  <div class="scene">
+  <div class="scene mood-{bench.chosen.mood.name}">
+    <Landscape/>
+    if garden.breeze != :still { <Motes/> }
     <svg
       class="foreground"
-      viewBox="-200 -160 400 800"
+      viewBox="-200 -160 400 750"
       preserveAspectRatio="xMidYMin"
       role="img"
       aria-label="Your chime, hanging from a branch"
     >
+      <Branch/>
       if bench.chime is some(chime) { <ChimePicture chime={chime}/> }
     </svg>
     if bench.chime is some(chime) { <Player chime={chime}/> }
