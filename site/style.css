@@ -4,7 +4,7 @@
 
 :root {
   --font-heading: "Iowan Old Style", "Palatino Linotype", Palatino, Georgia, "Liberation Serif", serif;
-  --paper: light-dark(#fbf7f0, #1b1816);
+  --background: light-dark(#fbf7f0, #1b1816);
   --metal: #b9c2cb;
   --metal-shine: #fbfdff;
   --metal-shade: #636e7b;
@@ -12,7 +12,7 @@
   --dark-wood: #7c5230;
 }
 
-body { margin: 0; background: var(--paper) }
+body { margin: 0 }
 h1, h2, h3, p, figure { margin: 0 }
 h1 { font-size: clamp(1.8rem, 3.2vw, 2.6rem); font-weight: 500 }
 h2 { font: 500 1.6rem / 1.2 var(--font-heading) }

@@ -22,14 +22,14 @@ pub table Scale    | label: Str         | steps: List<Int> {
 }
 
 // A mood's wishes are the intervals that it would like, with those that matter most first.
-pub table Mood | label: Str | hint: Str         | is_dark: Bool | wishes: [Int; 8] {
-  haunted      | "Haunted"  | "uneasy clashes"  | true          | [0, 6, 13, 1, 8, 11, 18, 15]
-  solemn       | "Solemn"   | "open fifths"     | true          | [0, 7, 12, 19, 5, 17, 24, 10]
-  wistful      | "Wistful"  | "soft thirds"     | true          | [0, 3, 7, 14, 10, 15, 12, 19]
-  serene       | "Serene"   | "a settled chord" | false         | [0, 7, 4, 9, 12, 14, 2, 16]
-  dreamy       | "Dreamy"   | "floating ninths" | false         | [0, 11, 14, 7, 18, 21, 4, 16]
-  playful      | "Playful"  | "a quick run"     | false         | [0, 2, 4, 5, 7, 9, 11, 12]
-  radiant      | "Radiant"  | "a wide fanfare"  | false         | [0, 4, 7, 12, 16, 19, 24, 21]
+pub table Mood | label: Str | hint: Str        | is_dark: Bool | wishes: [Int; 8] {
+  haunted      | "Haunted"  | "uneasy leaps"   | true          | [0, 6, 13, 1, 8, 11, 18, 15]
+  solemn       | "Solemn"   | "wide and bare"  | true          | [0, 7, 12, 19, 5, 17, 24, 10]
+  wistful      | "Wistful"  | "a long sigh"    | true          | [0, 3, 7, 14, 10, 15, 12, 19]
+  serene       | "Serene"   | "close and calm" | false         | [0, 7, 4, 9, 12, 14, 2, 16]
+  dreamy       | "Dreamy"   | "drifting high"  | false         | [0, 11, 14, 7, 18, 21, 4, 16]
+  playful      | "Playful"  | "a quick run"    | false         | [0, 2, 4, 5, 7, 9, 11, 12]
+  radiant      | "Radiant"  | "a wide fanfare" | false         | [0, 4, 7, 12, 16, 19, 24, 21]
 }
 
 pub Scale is Json

@@ -47,13 +47,20 @@ view MoodDial() {
 }
 
 view SizeDial() {
+  root = bench.grown?.root else bench.wish.root
+  detail = if root == bench.wish.root {
+    "down to {pitch.name_of(root)}"
+  } else {
+    "shrunk to {mm(bench.pipe.length_of(root))}"
+  }
+
   <Dial
     id="size"
     label="Size"
     setting={bench.chosen.size}
     last={largest_size}
     reading={mm(bench.pipe.length_of(bench.wish.root))}
-    detail="down to {pitch.name_of(bench.wish.root)}"
+    detail={detail}
     on.turn={bench.change(it => it.size = value)}
   />
 }

@@ -6,14 +6,15 @@
 
 svg { display: block; width: 100% }
 figcaption, dt { color: var(--muted-foreground); font-size: 0.8rem }
-figcaption { min-height: 2lh; margin-top: 0.5rem; text-align: center }
+figcaption { margin-top: 0.5rem; text-align: center }
 dl { display: grid; grid-template-columns: repeat(auto-fill, minmax(9rem, 1fr)); gap: 0.75rem; margin: 0 }
 dd { margin: 0; font: 500 1.2rem var(--font-heading) }
 
 text { fill: currentColor; font-size: 12px; text-anchor: middle; dominant-baseline: central }
 .note { font-size: 14px; font-weight: 600 }
 .level { fill: var(--muted-foreground); text-anchor: end }
-.cord-length { fill: var(--primary-text) }
+.legend { text-anchor: end }
+.cord-length, .legend { fill: var(--primary-text) }
 .tube-length { fill: #1d1712; text-anchor: start }
 .on-wood { fill: #fff }
 

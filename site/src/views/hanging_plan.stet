@@ -10,11 +10,11 @@ pub view HangingPlan(chime: Hanging) {
     <div class="drawings">
       <figure>
         <FromAbove chime={chime}/>
-        <figcaption>"From above, in the order that best balances the disc"</figcaption>
+        <figcaption>"From above, ordered for balance"</figcaption>
       </figure>
       <figure>
         <Unrolled chime={chime}/>
-        <figcaption>"Unrolled, with each cord's and tube's length in mm"</figcaption>
+        <figcaption>"Unrolled, in millimeters"</figcaption>
       </figure>
     </div>
     <Parts chime={chime}/>
@@ -74,8 +74,9 @@ view FromAbove(chime: Hanging) {
 view Unrolled(chime: Hanging) {
   scale = 280.0 / F64(chime.sail_drop)
 
-  <svg id="unrolled" viewBox="0 -34 400 330" role="img" aria-label="The tubes side by side">
+  <svg id="unrolled" viewBox="0 -48 400 346" role="img" aria-label="The tubes side by side">
     <rect class="disc" y="-10" width="400" height="10" rx="2"/>
+    <text class="legend" x="400" y="-20">"cord"</text>
     <Level name="striker" drop={chime.striker_drop} scale={scale}/>
     <Level name="sail" drop={chime.sail_drop} scale={scale}/>
     for hung in chime.tubes.sorted_by(hung => hung.seat) {
@@ -97,13 +98,11 @@ view Level(name: Str, drop: Int, scale: F64) {
 view SideTube(hung: HungTube, scale: F64) {
   (top, hole) = (at_scale(hung.top, scale), at_scale(hung.cord(), scale))
 
-  <text class="note" y="-22">{name_of(hung.tube.note)}</text>
+  <text class="note" y="-37">{name_of(hung.tube.note)}</text>
   <rect class="tube" x="-8" y={top} width="16" height={at_scale(hung.tube.length, scale)} rx="1.5"/>
   <line class="cord" y2={hole}/>
   <circle class="hole" cy={hole} r="2.5"/>
-  <text class="cord-length" transform="translate(17 {max(hole / 2.0, 16.0)}) rotate(-90)">
-    "{hung.cord()}"
-  </text>
+  <text class="cord-length" y="-20">"{hung.cord()}"</text>
   <text
     class="tube-length"
     transform="translate(0 {at_scale(hung.bottom(), scale) - 5.0}) rotate(-90)"
