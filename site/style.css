@@ -5,12 +5,14 @@
 :root {
   --font-heading: "Iowan Old Style", "Palatino Linotype", Palatino, Georgia, "Liberation Serif", serif;
   --background: light-dark(#fbf7f0, #1b1816);
-  --metal: #b9c2cb;
-  --metal-shine: #fbfdff;
-  --metal-shade: #636e7b;
   --wood: #b98652;
   --dark-wood: #7c5230;
 }
+
+.metal-aluminum { --metal: #b9c2cb; --metal-shine: #fbfdff; --metal-shade: #636e7b }
+.metal-copper { --metal: #d98a5a; --metal-shine: #ffe0c4; --metal-shade: #7c3b1e }
+.metal-brass { --metal: #d3ae55; --metal-shine: #fff5c8; --metal-shade: #7a5c1b }
+.metal-steel { --metal: #969ca1; --metal-shine: #e2e7ea; --metal-shade: #41474d }
 
 body { margin: 0 }
 h1, h2, h3, p, figure { margin: 0 }

@@ -11,7 +11,7 @@ import ./views/scene { Scene }
 with Speaker = WebAudio {}
 
 view Page() {
-  <main>
+  <main class="metal-{bench.chosen.metal.name}">
     <Scene/>
     <div class="workshop">
       <header>

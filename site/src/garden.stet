@@ -44,6 +44,10 @@ pub fn tap(number: Int) {
   sound(hung, tap_strength)
 }
 
+pub fn tap_test_piece() {
+  Speaker.ring(tone.partials(bench.pipe.test_piece.pitch(), bench.chosen.metal, tap_strength), 0.0)
+}
+
 fn sound(hung: HungTube, strength: F64) {
   pan = 0.6 * vector.at_turn(F64(hung.seat) / F64(@tubes.size)).x
   Speaker.ring(tone.partials(hung.tube.pitch, bench.chosen.metal, strength), pan)

@@ -1,4 +1,4 @@
-import test_tabs { wait }
+import test_tabs { css, wait }
 import ./helpers { enter, fanfare, open_with }
 
 type Ear {}
@@ -69,6 +69,17 @@ test "the sound stops if the chime goes" with test_tabs, Speaker = Ear {} {
   count = heard().size
   wait(2s)
   expect heard().size == count and Speaker.blow.calls.last()?.args.wind == 0.0
+}
+
+test "the test piece is played back, and the metal changes its ring but not its pitch"
+    with test_tabs, Speaker = Ear {} {
+  tab = open_with(fanfare)
+  enter(tab, "Test pitch", "901.25")
+  tab.click(css("#test-note"))
+  tab.type("Metal", "Copper")
+  tab.click(css("#test-note"))
+  expect heard() == [901_250, 901_250]
+  expect Speaker.ring.calls.map(call => call.args.partials[0].fade_seconds) == [2.6, 1.3]
 }
 
 test "a real browser takes all of the sounds" with test_tabs {

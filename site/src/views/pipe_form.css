@@ -10,5 +10,4 @@
 
 .fields input { min-width: 0; width: 100% }
 .piece b { padding-left: 0.6rem; color: var(--primary-text) }
-#test-note { padding-bottom: 0.3rem }
 .another { border-style: dashed; background: none }

@@ -2,11 +2,13 @@
 import icons { Icon }
 import widgets/toasts
 import ../bench
+import ../garden
 import ../rules/design { PieceLength, most_pieces }
 import ../rules/entry
 import ../rules/hanging { Diameter }
 import ../rules/pitch { TestHertz, TestLength }
 import ../rules/plan { Kerf }
+import ../rules/tone { Metal }
 import ./words
 
 pub view PipeForm() {
@@ -15,6 +17,12 @@ pub view PipeForm() {
     <Stock/>
     <TestPieceFields/>
     <div class="fields">
+      <label>
+        "Metal"
+        <select value={bench.chosen.metal} on.change={bench.change(it => it.metal = value)}>
+          for metal in Metal.all { <option value={metal.name}>{metal.label}</option> }
+        </select>
+      </label>
       <Measure
         label="Outside diameter"
         shown="{bench.chosen.diameter}"
@@ -90,7 +98,8 @@ view TestPieceFields() {
     <h3>"Test piece"</h3>
     <p class="muted">
       "Hold a scrap of the same pipe a quarter of the way down, tap its middle, and read the "
-      "lowest tone on a tuner app. About 400 mm works well."
+      "lowest tone on a tuner app. About 400 mm works well. Then play it back here, to check "
+      "that the tuner didn't catch an overtone."
     </p>
     <div class="fields">
       <Measure
@@ -104,9 +113,10 @@ view TestPieceFields() {
         shown="{bench.chosen.test_hertz}"
         on.enter={set_test_pitch(value)}
       />
-      <p id="test-note">
+      <button id="test-note" on.click={garden.tap_test_piece()}>
+        <Icon name={icons.volume_2}/><span class="sr-only">"Hear the test piece: "</span>
         "{pitch.name_of(@note)}, {words.cents(pitch.cents_above(@heard, @note))}"
-      </p>
+      </button>
     </div>
   </div>
 }

@@ -19,7 +19,7 @@ test "the test piece sets every length, and is kept after a reload" {
   enter(tab, "Test length", "300")
   enter(tab, "Test pitch", "445.5")
   tab.reload()
-  expect tab.texts(css("#test-note")) == ["A4, 22¢ sharp"]
+  expect tab.texts(css("#test-note")) == ["Hear the test piece: A4, 22¢ sharp"]
   expect column(tab, "Length") == ["302 mm", "269 mm", "247 mm", "213 mm"]
 }
 
