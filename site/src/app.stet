@@ -1,6 +1,9 @@
 // Chimes from One Pipe: grow a set of wind chimes, hear it, and get a plan to cut and hang it.
+import widgets/shortcuts
 import widgets/toasts
 import ./bench
+import ./garden
+import ./rules/music { most_tubes }
 import ./speaker { Speaker, WebAudio }
 import ./views/controls { Controls }
 import ./views/cutting_plan { CuttingPlan }
@@ -10,8 +13,19 @@ import ./views/scene { Scene }
 
 with Speaker = WebAudio {}
 
+const tube_keys = List.filled_by(most_tubes, i => shortcuts.Command {
+  id: i + 1,
+  label: "Ring tube {i + 1}",
+  keys: "{i + 1}",
+})
+
 view Page() {
-  <main class="metal-{bench.chosen.metal.name}">
+  var listener = shortcuts.Listener()
+
+  <main
+    on.keydown={if @listener.press(event, tube_keys) is some(number) { garden.tap(number) }}
+    class="metal-{bench.chosen.metal.name}"
+  >
     <Scene/>
     <div class="workshop">
       <header>

@@ -4,7 +4,7 @@ import ./rules/figure { Figure }
 import ./rules/hanging { HungTube }
 import ./rules/sway { Breeze, Sway }
 import ./rules/tone
-import ./rules/vector
+import ./rules/vector { Vector }
 import ./speaker { Speaker }
 
 // A longer gap between frames counts as this many seconds, so a pause doesn't end in a clatter.
@@ -43,6 +43,9 @@ pub fn tap(number: Int) {
   @drawn.light(number - 1)
   sound(hung, tap_strength)
 }
+
+// A pointer that sweeps past the chime stirs the air. The move is in pixels.
+pub fn stir(move: Vector) { @motion.push_striker(move * 0.025) }
 
 pub fn tap_test_piece() {
   Speaker.ring(tone.partials(bench.pipe.test_piece.pitch(), bench.chosen.metal, tap_strength), 0.0)

@@ -42,3 +42,13 @@ test "the sky follows the mood" {
   tab.type("Mood", "1")
   expect tab.count(css(".scene.mood-solemn")) == 1
 }
+
+test "a sweep of the pointer sets the striker swinging" {
+  tab = open_with(fanfare)
+  tab.type("Breeze", "0")
+  wait(2s)
+  expect not is_swaying(tab)
+  tab.point_at(css(".foreground"), -180.0, 200.0)
+  tab.point_at(css(".foreground"), 180.0, 200.0)
+  expect is_swaying(tab)
+}

@@ -82,6 +82,22 @@ test "the test piece is played back, and the metal changes its ring but not its 
   expect Speaker.ring.calls.map(call => call.args.partials[0].fade_seconds) == [2.6, 1.3]
 }
 
+test "a number key rings its tube, unless it's typed in a field" with test_tabs, Speaker = Ear {} {
+  tab = open_with(fanfare)
+  tab.press("3")
+  tab.press("5")
+  tab.press_in("Mood", "1")
+  tab.press_in("Test length", "2")
+  expect heard() == [659_657, 439_511]
+}
+
+test "a tube in the picture rings when it's clicked" with test_tabs, Speaker = Ear {} {
+  tab = open_with(fanfare)
+  wait(100ms)
+  tab.click(css(".scene g.tube:first-of-type"))  // The longest hangs at the back.
+  expect heard() == [439_511]
+}
+
 test "a real browser takes all of the sounds" with test_tabs {
   tab = open_with(fanfare)
   tab.point_at("Hear it in the breeze", 100.0, 20.0)  // This step needs Chromium.

@@ -2,6 +2,7 @@
 .shine { stop-color: var(--metal-shine) }
 .body { stop-color: var(--metal) }
 
+.tube { cursor: pointer }
 .mouth { fill: #221d1b; stroke: var(--metal-shine) }
 .glow { fill: #fff3cf99; stroke: #fff3cf55; stroke-width: 7; stroke-linejoin: round }
 .ripple { fill: none; stroke: #fff7df; stroke-width: 1.25 }

@@ -46,7 +46,11 @@ view Tube(chime: Hanging, hung: HungTube) {
   anchor = project(facing(rod.turn, chime) * @frame.radius, 0.0)
   struck_at = anchor + project(pendulum.offset * @frame.swing(), @frame.striker_drop)
 
-  <g class="tube" transform="translate({anchor.x} {anchor.y}) rotate({lean(anchor, struck_at)})">
+  <g
+    class="tube"
+    on.click={garden.tap(hung.number)}
+    transform="translate({anchor.x} {anchor.y}) rotate({lean(anchor, struck_at)})"
+  >
     <Barrel rod={rod} half={@frame.tube_width / 2.0}/>
   </g>
 }

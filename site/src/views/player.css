@@ -1,4 +1,5 @@
 .player { position: absolute; inset: auto 0 0; display: grid; justify-items: center; gap: 0.75rem; padding-bottom: min(3vh, 1.5rem) }
+small { color: #fffb }
 .keys { display: flex; gap: 0.3rem }
 
 .keys button {

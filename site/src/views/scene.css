@@ -1,6 +1,12 @@
 .scene { position: sticky; top: 0; height: 100dvh; overflow: hidden; user-select: none }
 
-.foreground { position: absolute; width: 100%; height: calc(100% - 6.5rem); overflow: visible }
+.foreground {
+  position: absolute;
+  width: 100%;
+  height: calc(100% - 7rem);
+  overflow: visible;
+  touch-action: pan-y pinch-zoom;
+}
 
 @media (width < 56rem) {
   .scene { position: relative; height: max(24rem, 58svh) }

@@ -1,6 +1,7 @@
 // The garden in which the chime hangs.
 import ../bench
 import ../garden
+import ../rules/vector { Vector }
 import ./chime_picture { ChimePicture }
 import ./player { Player }
 import ./scenery { Branch, Landscape, Motes }
@@ -14,6 +15,7 @@ pub view Scene() {
       viewBox="-200 -160 400 750"
       preserveAspectRatio="xMidYMin"
       role="img"
+      on.pointermove={garden.stir(Vector { x: event.dx, y: event.dy })}
       aria-label="Your chime, hanging from a branch"
     >
       <Branch/>
