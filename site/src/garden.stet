@@ -11,7 +11,12 @@ import ./speaker { Speaker }
 const longest_frame = 0.1
 const tap_strength = 0.65
 
-pub var breeze = Breeze.gentle
+pub var breeze = if Window.matches_media("(prefers-reduced-motion: reduce)") {
+  Breeze.still
+} else {
+  Breeze.gentle
+}
+
 pub var is_listening = false
 pub var motion = Sway(Random.below(1_000_000))
 pub var drawn = Figure {}
@@ -62,6 +67,16 @@ task animate {
     now = await Window.next_frame()
     advance(min((now - last_frame) / 1000.0, longest_frame))
     last_frame = now
+  }
+}
+
+// A hidden tab gets no frames, but someone may have left the chime to ring in one.
+task ring_unseen {
+  run while @is_listening
+
+  loop {
+    await sleep(50ms)
+    if not Window.is_visible() { advance(0.05) }
   }
 }
 

@@ -52,3 +52,10 @@ test "a sweep of the pointer sets the striker swinging" {
   tab.point_at(css(".foreground"), 180.0, 200.0)
   expect is_swaying(tab)
 }
+
+test "the air starts still for someone who wants less motion" {
+  tab = test_tabs.open_blank_tab()
+  tab.set_reduced_motion(true)
+  tab.visit("/")
+  expect tab.is_visible("Still")
+}

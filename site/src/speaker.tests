@@ -98,6 +98,16 @@ test "a tube in the picture rings when it's clicked" with test_tabs, Speaker = E
   expect heard() == [439_511]
 }
 
+test "the breeze goes on ringing in a hidden tab" with test_tabs, Speaker = Ear {} {
+  tab = open_with(fanfare)
+  tab.click("Hear it in the breeze")
+  wait(2s)
+  tab.hide()
+  count = heard().size
+  wait(30s)
+  expect heard().size > count + 10
+}
+
 test "a real browser takes all of the sounds" with test_tabs {
   tab = open_with(fanfare)
   tab.point_at("Hear it in the breeze", 100.0, 20.0)  // This step needs Chromium.
