@@ -27,7 +27,14 @@ main { display: grid; grid-template-columns: minmax(0, 1fr) min(56%, 54rem) }
 }
 
 .workshop { container-type: inline-size; min-width: 0; padding: 0 clamp(1rem, 3vw, 3rem) }
-.workshop > header { padding-top: 2rem }
+.workshop > header {
+  display: flex;
+  flex-wrap: wrap;
+  align-items: center;
+  justify-content: space-between;
+  gap: 0.5rem;
+  padding-top: clamp(1rem, 3vw, 2rem);
+}
 
 .workshop > section {
   display: grid;

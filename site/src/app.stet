@@ -1,9 +1,11 @@
 // Chimes from One Pipe: grow a set of wind chimes, hear it, and get a plan to cut and hang it.
+import icons { Icon }
 import widgets/shortcuts
 import widgets/toasts
 import ./bench
 import ./garden
 import ./rules/music { most_tubes }
+import ./sharing
 import ./speaker { Speaker, WebAudio }
 import ./views/controls { Controls }
 import ./views/cutting_plan { CuttingPlan }
@@ -19,6 +21,8 @@ const tube_keys = List.filled_by(most_tubes, i => shortcuts.Command {
   keys: "{i + 1}",
 })
 
+task open_shared_chime { await sharing.open_link() }
+
 view Page() {
   var listener = shortcuts.Listener()
 
@@ -28,10 +32,7 @@ view Page() {
   >
     <Scene/>
     <div class="workshop">
-      <header>
-        <h1>"Chimes from One Pipe"</h1>
-        <p class="muted">"Turn the dials and hear your wind chime before you saw it."</p>
-      </header>
+      <Header/>
       <Controls/>
       <PipeForm/>
       if bench.grown is some(cuts) and bench.chime is some(chime) {
@@ -41,4 +42,18 @@ view Page() {
     </div>
     <toasts.ToastList/>
   </main>
+}
+
+view Header() {
+  <header>
+    <hgroup>
+      <h1>"Chimes from One Pipe"</h1>
+      <p>"Turn the dials and hear your wind chime before you saw it."</p>
+    </hgroup>
+    <div class="row">
+      <button class="ghost small" on.click={sharing.copy_link()}>
+        <Icon name={icons.link}/>"Copy a link"
+      </button>
+    </div>
+  </header>
 }

@@ -1,0 +1,45 @@
+// A link carries a whole design, so that a friend hears and sees the same chime.
+import browser
+import codec
+import json
+import router
+import widgets/toasts
+import ./bench
+import ./rules/design { Design }
+
+pub action copy_link() {
+  skip if running
+
+  code = codec.base64_url(json.encode(bench.chosen))
+  link = "{window.location.origin}{window.location.pathname}?chime={code}"
+  if await Clipboard.write(link) {
+    toasts.show("A link to this chime is copied.", kind: :success)
+  } else {
+    toasts.show("This browser wouldn't copy the link.", kind: :error)
+  }
+}
+
+// The design leaves the address once it's read, so that a reload doesn't undo later changes.
+pub fn open_link() {
+  code = router.query("chime") else return
+  router.replace("?")
+  shared = read(code) else {
+    toasts.show("That link is damaged, so its chime couldn't be opened.", kind: :error)
+    return
+  }
+
+  own = copy bench.chosen
+  bench.change(it => it = copy shared)
+  if own == shared or own == Design {} { return }
+  if await toasts.show_with_button(
+    "This chime has replaced yours.",
+    "Bring mine back",
+    duration: 0s,
+  ) {
+    bench.change(it => it = copy own)
+  }
+}
+
+fn read(code: Str) -> Design? {
+  json.try_decode<Design>(try (try codec.from_base64(code)).utf8())
+}

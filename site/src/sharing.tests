@@ -1,0 +1,38 @@
+import test_tabs { BrowserTab, open_tab, wait }
+import ./helpers { column, enter, fanfare, open_with }
+
+with test_tabs
+
+fn copied_address(tab: BrowserTab) -> Text {
+  tab.click("Copy a link")
+  link = tab.copied() else panic("nothing was copied")
+  "/?{link.cut('?').1 else ""}"
+}
+
+test "a link opens the same chime in another browser, and later changes outlast a reload" {
+  friend = open_tab(copied_address(open_with(fanfare)), browser: "friend")
+  expect column(friend, "Length") == ["566 mm", "504 mm", "462 mm", "400 mm"]
+  expect not friend.is_visible("Bring mine back")
+  friend.type("Tubes", "3")
+  friend.reload()
+  expect column(friend, "Length") == ["566 mm", "504 mm", "462 mm"]
+}
+
+test "a design that a link replaced can be brought back" {
+  tab = open_with(fanfare)
+  address = copied_address(tab)
+  enter(tab, "Test length", "333")
+  tab.visit(address)
+  expect tab.value("Test length") == "400"
+  tab.set_frame_rate(1)
+  wait(1m)
+  tab.click("Bring mine back")
+  expect tab.value("Test length") == "333"
+}
+
+test "a damaged link changes nothing" {
+  tab = open_with(fanfare)
+  tab.visit("/?chime={each("eyJzdG9", codec.base64_url(`{"kerf":-5}`))}")
+  expect tab.is_visible("That link is damaged, so its chime couldn't be opened.")
+  expect column(tab, "Length")[0] == "566 mm"
+}
