@@ -44,3 +44,15 @@ main { display: grid; grid-template-columns: minmax(0, 1fr) min(56%, 54rem) }
 }
 
 .workshop > section + section { border-top: 1px solid var(--border) }
+
+@media screen {
+  .print-only { display: none }
+}
+
+@media print {
+  :root { --background: #fff }
+  main { display: block }
+  .screen-only { display: none !important }
+  .workshop { padding: 0 }
+  .workshop > section { break-inside: avoid }
+}

@@ -48,12 +48,27 @@ view Header() {
   <header>
     <hgroup>
       <h1>"Chimes from One Pipe"</h1>
-      <p>"Turn the dials and hear your wind chime before you saw it."</p>
+      <p class="screen-only">"Turn the dials and hear your wind chime before you saw it."</p>
+      <Recipe/>
     </hgroup>
-    <div class="row">
+    <div class="row screen-only">
       <button class="ghost small" on.click={sharing.copy_link()}>
         <Icon name={icons.link}/>"Copy a link"
       </button>
+      <button class="ghost small" disabled={bench.chime is none} on.click={Window.print()}>
+        <Icon name={icons.printer}/>"Print"
+      </button>
     </div>
   </header>
+}
+
+// On paper, this stands in for the dials and the form.
+view Recipe() {
+  chosen = bench.chosen
+
+  <p class="print-only">
+    "{chosen.mood.label}, {chosen.scale.label}. {chosen.metal.label} pipe, {chosen.diameter} mm "
+    "across, of which {chosen.test_length} mm rings at {chosen.test_hertz} Hz. "
+    "Each cut loses {chosen.kerf} mm."
+  </p>
 }

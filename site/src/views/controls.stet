@@ -10,7 +10,7 @@ import ./verdict { Verdict }
 import ./words { mm }
 
 pub view Controls() {
-  <section aria-label="The chime's notes">
+  <section class="screen-only" aria-label="The chime's notes">
     <div class="dials">
       <MoodDial/>
       <SizeDial/>

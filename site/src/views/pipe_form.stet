@@ -12,7 +12,7 @@ import ../rules/tone { Metal }
 import ./words
 
 pub view PipeForm() {
-  <section id="pipe">
+  <section class="screen-only">
     <h2>"Your pipe"</h2>
     <Stock/>
     <TestPieceFields/>

@@ -7,7 +7,7 @@ import ./player { Player }
 import ./scenery { Branch, Landscape, Motes }
 
 pub view Scene() {
-  <div class="scene mood-{bench.chosen.mood.name}">
+  <div class="scene screen-only mood-{bench.chosen.mood.name}">
     <Landscape/>
     if garden.breeze != :still { <Motes/> }
     <svg
