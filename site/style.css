@@ -45,6 +45,12 @@ main { display: grid; grid-template-columns: minmax(0, 1fr) min(56%, 54rem) }
 
 .workshop > section + section { border-top: 1px solid var(--border) }
 
+/* A phone has no room for the table's last column, the tuning. */
+@container (width < 30rem) {
+  .tubes :is(th, td) { padding-inline: 0.2rem; font-size: 0.8rem }
+  .tubes :is(th, td):last-child { display: none }
+}
+
 @media screen {
   .print-only { display: none }
 }
@@ -54,5 +60,6 @@ main { display: grid; grid-template-columns: minmax(0, 1fr) min(56%, 54rem) }
   main { display: block }
   .screen-only { display: none !important }
   .workshop { padding: 0 }
+  .workshop > header { padding-block: 0 1rem }
   .workshop > section { break-inside: avoid }
 }

@@ -36,6 +36,8 @@ test "the largest chime fits a phone" {
   tab = open_with(Design { stock: [12_000, 50], size: 36, count: 8 })
   tab.resize(340, 700)
   expect not tab.overflows_horizontally(css("html"))
+  tab.resize(375, 700)
+  expect not tab.overflows_horizontally(css(".tubes"))
 }
 
 test "random use never breaks the page" {

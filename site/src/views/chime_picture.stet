@@ -28,9 +28,10 @@ pub view ChimePicture(chime: Hanging) {
   <Disc/>
 }
 
-// The ring is turned by a quarter of a seat, so that no tube is straight behind another.
+// The ring is turned by part of a seat, so that no tube is straight behind another.
 fn facing(turn: F64, chime: Hanging) -> Vector {
-  vector.at_turn(turn + 0.25 / F64(chime.tubes.size))
+  part = if chime.tubes.size % 2 == 0 { 0.25 } else { 0.08 }
+  vector.at_turn(turn + part / F64(chime.tubes.size))
 }
 
 fn project(from_above: Vector, drop: F64) -> Vector {

@@ -1,4 +1,10 @@
-.dial { position: relative; display: grid; justify-items: center; align-content: start; text-align: center }
+.dial {
+  position: relative;
+  display: grid;
+  justify-items: center;
+  align-content: start;
+  text-align: center;
+}
 
 label {
   margin-bottom: 0.25rem;
@@ -9,11 +15,23 @@ label {
   text-transform: uppercase;
 }
 
-svg { width: min(100%, 7.5rem); border-radius: 50%; cursor: grab; touch-action: none; user-select: none }
+svg {
+  width: min(100%, 7.5rem);
+  border-radius: 50%;
+  cursor: grab;
+  touch-action: none;
+  user-select: none;
+}
+
 svg:active { cursor: grabbing }
 input:focus-visible + svg { outline: 2px solid var(--primary) }
 strong { font: 500 clamp(1rem, 4vw, 1.25rem) / 1.3 var(--font-heading) }
 small { color: var(--muted-foreground); line-height: 1.25 }
+
+/* On a phone some hints take two lines, which would move everything below them. */
+@container (width < 33rem) {
+  small { min-height: 2lh }
+}
 
 .tick { stroke: #8886; stroke-width: 1.8; stroke-linecap: round }
 .tick.lit { stroke: var(--primary-text) }

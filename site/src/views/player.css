@@ -1,4 +1,12 @@
-.player { position: absolute; inset: auto 0 0; display: grid; justify-items: center; gap: 0.75rem; padding-bottom: min(3vh, 1.5rem) }
+.player {
+  position: absolute;
+  inset: auto 0 0;
+  display: grid;
+  justify-items: center;
+  gap: 0.75rem;
+  padding-bottom: min(3vh, 1.5rem);
+}
+
 small { color: #fffb }
 .keys { display: flex; gap: 0.3rem }
 
@@ -8,7 +16,7 @@ small { color: #fffb }
   padding: 0;
   border: 1px solid #fff5;
   border-radius: 50%;
-  background: #0005;
+  background: #0008;
   color: #fff;
   font-size: 0.85rem;
   text-align: center;
@@ -16,7 +24,14 @@ small { color: #fffb }
 }
 
 .keys button:hover { border-color: #fff }
-.keys .ringing { background: #fff0c8; box-shadow: 0 0 1.25rem #ffe7a8; color: #2b1a10; transition: none }
+
+.keys .ringing {
+  background: #fff0c8;
+  box-shadow: 0 0 1.25rem #ffe7a8;
+  color: #2b1a10;
+  transition: none;
+}
+
 button:focus-visible { outline: 2px solid #fff; outline-offset: 2px }
 
 .listen {
@@ -31,3 +46,7 @@ button:focus-visible { outline: 2px solid #fff; outline-offset: 2px }
 }
 
 .listen.is-on { background: #0005; color: #fff }
+
+@media (width < 56rem) {
+  small { display: none }
+}

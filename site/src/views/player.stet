@@ -25,6 +25,6 @@ pub view Player(chime: Hanging) {
         <Icon name={icons.wind}/>"Hear it in the breeze"
       }
     </button>
-    <small class="wide-only">"To ring a tube, click it or press 1 to {chime.tubes.size}."</small>
+    <small>"To ring a tube, click it or press 1 to {chime.tubes.size}."</small>
   </div>
 }

@@ -3,13 +3,22 @@
 .foreground {
   position: absolute;
   width: 100%;
-  height: calc(100% - 7rem);
+  height: calc(100% - 9.5rem);
   overflow: visible;
   touch-action: pan-y pinch-zoom;
 }
 
 @media (width < 56rem) {
   .scene { position: relative; height: max(24rem, 58svh) }
+  .foreground { height: calc(100% - 7.25rem) }
+}
+
+.bare {
+  position: absolute;
+  inset: 30% 1rem auto;
+  color: #fff;
+  font: 1.4rem var(--font-heading);
+  text-align: center;
 }
 
 .mood-haunted {

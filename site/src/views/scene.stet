@@ -21,6 +21,10 @@ pub view Scene() {
       <Branch/>
       if bench.chime is some(chime) { <ChimePicture chime={chime}/> }
     </svg>
-    if bench.chime is some(chime) { <Player chime={chime}/> }
+    if bench.chime is some(chime) {
+      <Player chime={chime}/>
+    } else {
+      <p class="bare">"Add some pipe, and a chime will grow here."</p>
+    }
   </div>
 }

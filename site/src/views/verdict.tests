@@ -35,5 +35,6 @@ test "with no pipe there's no plan, and the page says how much to buy" {
   tab.click("Remove piece A")
   expect verdict(tab).starts_with("Not even three tubes")
   expect not tab.is_visible("Cutting plan")
+  expect tab.is_visible("Add some pipe, and a chime will grow here.")
   expect tab.is_visible("One more piece of 1,940 mm would give the set that you dialed.")
 }
