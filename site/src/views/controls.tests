@@ -46,3 +46,19 @@ test "a press on a knob's middle doesn't turn it" {
   tab.pointer_up()
   expect tab.value("Size") == "15"
 }
+
+test "a drag straight across a knob turns it too" {
+  tab = open_with(roomy)
+  point(tab, -30.0, 0.0)
+  tab.pointer_down()
+  point(tab, 30.0, 0.0)
+  expect tab.value("Size") == "30"
+}
+
+test "a knob is let go when a touch is interrupted" {
+  tab = open_with(roomy)
+  tab.finger_down(css("#size-dial svg"), 30.0, 0.0)
+  tab.cancel_touch()
+  point(tab, 0.0, -30.0)
+  expect tab.value("Size") == "30"
+}

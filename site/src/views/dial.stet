@@ -29,7 +29,8 @@ pub view Dial(
     step = first + (step_toward(event, last - first) else return)
 
     // Like a real knob, it stops at each end and doesn't go on around to the other.
-    if @is_turning and 2 * (step - setting).abs() > last - first { return }
+    is_at_stop = @is_turning and (setting == first or setting == last)
+    if is_at_stop and 2 * (step - setting).abs() > last - first { return }
     @is_turning = true
     if step != setting { on.turn(step) }
   }
