@@ -13,7 +13,7 @@ pub type TestLength = Int where 50 <= it <= 3000
 // One measured piece of the pipe, from which every other length and pitch follows.
 pub data TestPiece { length: TestLength, hertz: TestHertz }
 
-const letters: List<Text> = ["C", "C♯", "D", "E♭", "E", "F", "F♯", "G", "A♭", "A", "B♭", "B"]
+const letters: List<Text> = ["C", "C♯", "D", "D♯", "E", "F", "F♯", "G", "G♯", "A", "A♯", "B"]
 
 pub fn letter_of(note: Int) -> Text { letters[note.floor_mod(12)] }
 

@@ -29,7 +29,7 @@ test "a set goes to the top of the range before it loses a note" {
 }
 
 test "once a note is dropped, the rest come down as far as they can" {
-  // E6, A♭6 and B6 take 891 mm, and a semitone lower would take 917.
+  // E6, G♯6 and B6 take 891 mm, and a semitone lower would take 917.
   plan = grown([892])
   expect plan.tubes.map(tube => tube.note) == [88, 92, 95]
 }

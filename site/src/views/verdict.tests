@@ -11,7 +11,7 @@ test "a set that's a millimeter too long moves up, and the missing piece brings 
   enter(tab, "Length of piece A", "1074")
   expect verdict(tab) == "All 4 tubes fit your pipe, just as you dialed them."
   enter(tab, "Length of piece A", "1073")
-  expect verdict(tab) == "Moved up 1 semitone, from A4 to B♭4, so that all 4 tubes fit your pipe."
+  expect verdict(tab) == "Moved up 1 semitone, from A4 to A♯4, so that all 4 tubes fit your pipe."
   expect column(tab, "Length") == ["550 mm", "490 mm", "449 mm", "389 mm"]
   expect tab.is_visible("shrunk to 550 mm")
   expect tab.is_visible("One more piece of 402 mm would give the set that you dialed.")
