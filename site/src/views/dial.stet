@@ -49,7 +49,7 @@ pub view Dial(
     />
     <svg
       viewBox="-50 -50 100 100"
-      aria-hidden="true"
+      role="presentation"
       on.pointerdown={grab(event)}
       on.pointermove={follow(event)}
       on.pointerup={@holder = none}
