@@ -42,8 +42,11 @@ pub fn Plan.offcut(self, piece: Int) -> Int {
 
 // Whether there's any way at all to cut the set that has this many tubes and this root.
 spec fn fits(pipe: Pipe, wish: Wish, count: TubeCount, root: Root) -> Bool {
-  intervals = music.intervals(wish.scale, wish.mood, count)
-  pipe.can_sound(root, intervals) and packing.can_pack(pipe.needs(root, intervals), pipe.stock)
+  pipe.can_cut(root, music.intervals(wish.scale, wish.mood, count))
+}
+
+spec fn Pipe.can_cut(self, root: Root, intervals: [Interval]) -> Bool {
+  @can_sound(root, intervals) and packing.can_pack(@needs(root, intervals), @stock)
 }
 
 pub fn grow(pipe: Pipe, wish: Wish) -> Plan? {
@@ -67,8 +70,14 @@ pub fn grow(pipe: Pipe, wish: Wish) -> Plan? {
   }
 
   for count in reverse fewest_tubes..=wish.count {
+    invariant every larger in count + 1..=wish.count {
+      every root in wish.root..=highest_note { not fits(pipe, wish, larger, root) }
+    }
+
     intervals = music.intervals(wish.scale, wish.mood, count)
     for root in wish.root..=highest_note {
+      invariant every lower in wish.root..root { not fits(pipe, wish, count, lower) }
+
       if pipe.cut(root, intervals) is some(plan) { return plan }
     }
   }
@@ -85,6 +94,8 @@ spec fn Plan.is_set(self, pipe: Pipe, intervals: [Interval]) -> Bool {
 
 fn Pipe.cut(self, root: Root, intervals: [Interval]) -> Plan? {
   require fewest_tubes <= intervals.size <= music.most_tubes
+  claim if result is some(plan) { plan.root == root and plan.is_set(self, intervals) }
+  claim if result is none { not @can_cut(root, intervals) }
 
   if not @can_sound(root, intervals) { return none }
   cuts = try packing.pack(@needs(root, intervals), @stock)
