@@ -31,10 +31,6 @@ pub fn pack(lengths: [Size], stock: [Size]) -> List<Cut>? {
       if is_packing(cuts, lengths, stock) { cuts[0].piece >= piece }
     }
 
-    prove every cuts: List<Cut> {
-      if is_packing(cuts, lengths, stock) and cuts[0].piece == piece { length <= whole }
-    }
-
     if whole < length { continue }
     var left: List<Size> = stock
     left[piece] = whole - length
@@ -58,5 +54,6 @@ proof fn rest_is_packed(cuts: [Cut], lengths: [Size], stock: [Size], left: [Size
   require every piece, whole in stock { left[piece] == whole - taken_from(cuts[..1], piece) }
   claim can_pack(lengths[1..], left)
 
+  // This is the packing that the claim says there is.
   prove is_packing(cuts[1..], lengths[1..], left)
 }

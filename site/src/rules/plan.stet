@@ -109,6 +109,7 @@ fn Pipe.cut(self, root: Root, intervals: [Interval]) -> Plan? {
         and tube.pitch == @test_piece.pitch_at(tube.length)
     }
 
+    // The tubes take from each piece just what the packing does.
     invariant every piece in 0..@stock.size {
       tubes.sum(tube => if tube.piece == piece { tube.length + @kerf } else { 0 })
         == packing.taken_from(cuts[..i], piece)
