@@ -108,6 +108,20 @@ test "the breeze goes on ringing in a hidden tab" with test_tabs, Speaker = Ear 
   expect heard().size > count + 10
 }
 
+test "a striker that's swept to the right rings the tube that hangs there"
+    with test_tabs, Speaker = Ear {} {
+  tab = open_with(fanfare)
+  tab.click("Hear it in the breeze")
+  tab.type("Breeze", "0")
+  tab.set_frame_rate(10)
+  tab.point_at(css(".foreground"), -190.0, 200.0)
+  wait(15s)
+  count = heard().size
+  tab.point_at(css(".foreground"), 190.0, 200.0)
+  wait(1s)
+  expect heard()[count] == 659_657 and Speaker.ring.calls[count].args.pan > 0.5
+}
+
 test "a real browser takes all of the sounds" with test_tabs {
   tab = open_with(fanfare)
   tab.point_at("Hear it in the breeze", 100.0, 20.0)  // This step needs Chromium.

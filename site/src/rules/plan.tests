@@ -28,6 +28,13 @@ test "a set goes to the top of the range before it loses a note" {
   expect grown([893]).tubes.map(tube => tube.note) == [96, 100, 103, 108]
 }
 
+test "thin pipe stops moving up at a tube of 80 mm" {
+  // Here the set on A4 is 113, 101, 92 and 80 mm.
+  thin = Pipe { test_piece: TestPiece { length: 80, hertz: 880.00 }, stock: [386], kerf: 0 }
+  expect grow(thin, fanfare).map(lengths) == some([113, 101, 92, 80])
+  expect grow(Pipe { ..thin, stock: [385] }, fanfare).map(lengths) == some([113, 101, 92])
+}
+
 test "once a note is dropped, the rest come down as far as they can" {
   // E6, G♯6 and B6 take 891 mm, and a semitone lower would take 917.
   plan = grown([892])

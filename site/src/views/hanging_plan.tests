@@ -22,6 +22,8 @@ test "from above, the second tube faces the first, and the third is on the right
     == [0.0, 0.0, 63.2, -63.2]
   expect [4, 5, 6, 7].map(n => number(tab, "#from-above circle:nth-of-type({n})", "cy"))
     == [-63.2, 63.2, 0.0, 0.0]
+  expect tab.attribute(css("#from-above .note", text: "E5"), "x") == "120"
+  expect tab.attribute(css("#from-above .note", text: "C♯5"), "y") == "120"
   expect number(tab, "#from-above .striker", "r") == 32.4
 }
 
@@ -31,6 +33,7 @@ test "unrolled, the tubes are in their order around the ring, at their heights" 
   expect tab.texts(css("#unrolled .tube-length")) == ["566", "462", "504", "400"]
   expect tab.texts(css("#unrolled .cord-length")) == ["187", "215", "204", "233"]
   expect tab.texts(css("#unrolled .level")) == ["striker", "383", "sail", "696"]
+  expect number(tab, "#unrolled > line:first-of-type", "y1") == 154.1
   expect number(tab, "#unrolled g:last-of-type .tube", "y") == 57.5
   expect number(tab, "#unrolled g:last-of-type .tube", "height") == 160.9
   expect number(tab, "#unrolled g:last-of-type .hole", "cy") == 93.7
