@@ -2,14 +2,13 @@
 import storage
 import ./rules/design { Design, PieceLength, most_pieces }
 import ./rules/hanging { hang }
-import ./rules/plan { grow }
 
 live saved = storage.slot("design", Design {})
 
 pub live chosen = @saved.value
 pub live pipe = @chosen.pipe()
 pub live wish = @chosen.wish()
-pub live grown = grow(@pipe, @wish)
+pub live grown = @chosen.grow()
 pub live chime = @grown.map(it => hang(it, @chosen.diameter))
 
 pub fn change(make_change: pure fn(edit Design)) { @saved.change(make_change) }

@@ -3,7 +3,7 @@ import json { Json }
 import ./hanging { Diameter }
 import ./music { Mood, Scale, TubeCount }
 import ./pitch { TestHertz, TestLength, TestPiece }
-import ./plan { Kerf, Pipe, Root, Wish }
+import ./plan { Kerf, Pipe, Plan, Root, Wish }
 import ./tone { Metal }
 
 pub const most_pieces = 12
@@ -37,16 +37,57 @@ pub data Design {
 
 pub Design is Json
 
+// The plan that the page shows and plays, with its rules stated in the figures that she entered.
+pub fn Design.grow(self) -> Plan? {
+  spec tubes = result?.tubes else []
+
+  // She never needs a piece that she hasn't got, or runs out of one before its last cut.
+  claim every tube in tubes { tube.length > 0 and 0 <= tube.piece < @stock.size }
+  claim every piece, whole in @stock {
+    tubes.sum(tube => if tube.piece == piece { tube.length + @kerf } else { 0 }) <= whole
+  }
+
+  // Pitch times length squared is what she measured, to within a thousandth of a hertz.
+  spec measured = 10 * @test_hertz.units * @test_length * @test_length
+  claim every tube in tubes {
+    tube.pitch * (tube.length * tube.length)
+      <= measured
+      < (tube.pitch + 1) * (tube.length * tube.length)
+  }
+
+  // She never gets fewer tubes than she could cut, at the dialed size or any smaller one.
+  claim every count in music.fewest_tubes..=@count {
+    every root in @wish().root..=plan.highest_note {
+      if plan.fits(@pipe(), @wish(), count, root) { tubes.size >= count }
+    }
+  }
+
+  plan.grow(@pipe(), @wish())
+}
+
 pub fn Design.pipe(self) -> Pipe {
+  claim result.kerf == @kerf
+  claim result.test_piece.length == @test_length and result.test_piece.hertz == @test_hertz
+  claim result.stock.size == @stock.size
+  claim every piece, whole in @stock { result.stock[piece] == whole }
+
   test_piece = TestPiece { length: @test_length, hertz: @test_hertz }
   Pipe { test_piece, stock: @stock.map(length => Size(length)), kerf: @kerf }
 }
 
 pub fn Design.wish(self) -> Wish {
+  claim result.scale == @scale and result.mood == @mood and result.count == @count
+  claim result.root + @size == smallest_root(@pipe())
+
   Wish { scale: @scale, mood: @mood, root: smallest_root(@pipe()) - @size, count: @count }
 }
 
 fn smallest_root(pipe: Pipe) -> Root {
+  // It's the highest note from C4 to C6 that leaves 80 mm for the top tube of the widest set.
+  claim 60 <= result <= 84
+  claim result == 60 or pipe.length_of(result + music.widest_interval) >= 80
+  claim every root in result + 1..=84 { pipe.length_of(root + music.widest_interval) < 80 }
+
   for root in reverse lowest_start..=highest_start {
     if pipe.length_of(root + music.widest_interval) >= plan.shortest_tube { return root }
   }

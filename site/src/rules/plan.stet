@@ -41,7 +41,7 @@ pub fn Plan.offcut(self, piece: Int) -> Int {
 }
 
 // Whether there's any way at all to cut the set that has this many tubes and this root.
-spec fn fits(pipe: Pipe, wish: Wish, count: TubeCount, root: Root) -> Bool {
+pub spec fn fits(pipe: Pipe, wish: Wish, count: TubeCount, root: Root) -> Bool {
   pipe.can_cut(root, music.intervals(wish.scale, wish.mood, count))
 }
 

@@ -1,5 +1,6 @@
 import test_tabs { BrowserTab, css }
 import ../helpers { enter, fanfare, open_with }
+import ../rules/design { Design }
 
 with test_tabs
 
@@ -17,6 +18,18 @@ test "each piece's cuts, saw loss and offcut add up to it" {
     "462 + 400 + 6 to the saw, 32 mm left",
     "not needed",
   ]
+}
+
+test "a wide saw is charged in full, to the last millimeter of a piece" {
+  kerf = each(5, 20)
+  whole = 566 + 504 + 462 + 400 + 4 * kerf
+  tab = open_with(Design { ..fanfare, stock: [whole] })
+  enter(tab, "Saw loss per cut", "{kerf}")
+  expect tab.texts(css(".sums span"))
+    == ["566 + 504 + 462 + 400 + {4 * kerf} to the saw, 0 mm left"]
+  enter(tab, "Length of piece A", "{whole - 1}")
+  expect tab.texts(css(".sums span"))
+    == ["550 + 490 + 449 + 389 + {4 * kerf} to the saw, 53 mm left"]
 }
 
 test "the pieces and their cuts are drawn to scale" {
