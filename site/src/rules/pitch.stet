@@ -38,20 +38,26 @@ pub fn TestPiece.pitch(self) -> Millihertz { @hertz.units * 10 }
 // Pitch times length squared is the same for every tube that's cut from one pipe.
 pub fn TestPiece.constant(self) -> Int { @pitch() * @length * @length }
 
+// The claims have their own copy of that, so that a slip in the code's can't change them too.
+spec fn TestPiece.measured(self) -> Int { 10 * @hertz.units * @length * @length }
+
 pub fn TestPiece.pitch_at(self, length: Int) -> Millihertz {
   require length > 0
-  claim result * (length * length) <= @constant() < (result + 1) * (length * length)
+  claim result * (length * length) <= @measured() < (result + 1) * (length * length)
 
   @constant() / (length * length)
+}
+
+// Half a millimeter more would be flat, and half a millimeter less wouldn't.
+pub spec fn TestPiece.is_nearest_length(self, length: Int, pitch: Millihertz) -> Bool {
+  4 * @measured() < (2 * length + 1) * (2 * length + 1) * pitch
+    and (length == 0 or (2 * length - 1) * (2 * length - 1) * pitch <= 4 * @measured())
 }
 
 // The whole number of millimeters that's nearest to the exact length for a pitch.
 pub fn TestPiece.length_for(self, pitch: Millihertz) -> Int {
   require pitch > 0
-
-  // Half a millimeter more would be flat, and half a millimeter less wouldn't.
-  claim 4 * @constant() < (2 * result + 1) * (2 * result + 1) * pitch
-  claim result == 0 or (2 * result - 1) * (2 * result - 1) * pitch <= 4 * @constant()
+  claim @is_nearest_length(result, pitch)
 
   half_millimeters = (4 * @constant() / pitch).isqrt()
   (half_millimeters + 1) / 2

@@ -6,6 +6,20 @@ test "notes have their usual names and pitches" {
   expect of_note(60) == 261_626
 }
 
+test "each note of an octave has its own name" {
+  expect List.filled_by(13, step => name_of(48 + step)).join(" ")
+    == "C3 C♯3 D3 D♯3 E3 F3 F♯3 G3 G♯3 A3 A♯3 B3 C4"
+}
+
+// The proofs take `of_note` on trust, so this tries all of its inputs.
+test "every note is an equal semitone above the last, to the nearest thousandth of a hertz" {
+  var exact = 8175.798915643707
+  for note in 0..=180 {
+    expect F64(of_note(note)).is_near(exact, 0.501)
+    exact *= 1.0594630943592953
+  }
+}
+
 test "twice the length is a quarter of the pitch" {
   expect test_piece.pitch_at(400) == 880_000
   expect test_piece.pitch_at(800) == 220_000

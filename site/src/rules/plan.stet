@@ -34,7 +34,9 @@ pub type Plan { pub readonly pipe: Pipe, pub readonly root: Root, pub readonly t
 
 pub fn Plan.offcut(self, piece: Int) -> Int {
   require 0 <= piece < @pipe.stock.size
+  spec cuts = @tubes.filter(tube => tube.piece == piece)
   claim result >= 0
+  claim cuts.sum(tube => tube.length + @pipe.kerf) + result == @pipe.stock[piece]
 
   used = @tubes.sum(tube => if tube.piece == piece { tube.length + @pipe.kerf } else { 0 })
   @pipe.stock[piece] - used
@@ -123,13 +125,24 @@ fn Pipe.cut(self, root: Root, intervals: [Interval]) -> Plan? {
   Plan { pipe: self, root, tubes }
 }
 
-pub fn Pipe.length_of(self, note: Note) -> Size { @test_piece.length_for(pitch.of_note(note)) }
+// The claims above call the next three functions, so each has its own, which fixes its answer.
+pub fn Pipe.length_of(self, note: Note) -> Size {
+  claim @test_piece.is_nearest_length(result, pitch.of_note(note))
+
+  @test_piece.length_for(pitch.of_note(note))
+}
 
 pub fn Pipe.can_sound(self, root: Root, intervals: [Interval]) -> Bool {
+  // Only a note above C8 or a tube under 80 mm rules a set out.
+  claim result == not any step in intervals { root + step > 108 or @length_of(root + step) < 80 }
+
   intervals.all(step => root + step <= highest_note and @length_of(root + step) >= shortest_tube)
 }
 
 // Each tube is charged one cut, even if it ends where its piece does.
 pub fn Pipe.needs(self, root: Root, intervals: [Interval]) -> List<Size> {
+  claim result.size == intervals.size
+  claim every i, need in result { need - @length_of(root + intervals[i]) == @kerf }
+
   intervals.map(step => @length_of(root + step) + @kerf)
 }
