@@ -35,11 +35,30 @@ pub table Mood | label: Str | hint: Str        | is_dark: Bool | wishes: [Int; 8
 pub Scale is Json
 pub Mood is Json
 
-pub fn Scale.has(self, interval: Int) -> Bool { @steps.has(interval % 12) }
+// Each scale as a music book gives it, by the semitones from each note to the next. Only the claim
+// below reads this, so that a slip in `steps` can't change both.
+spec fn Scale.gaps(self) -> [Int] {
+  match self {
+    :major_pentatonic => [2, 2, 3, 2, 3]
+    :minor_pentatonic => [3, 2, 2, 3, 2]
+    :hirajoshi => [2, 1, 4, 1, 4]
+    :hijaz => [1, 3, 1, 2, 1, 2, 2]
+    :major => [2, 2, 1, 2, 2, 2, 1]
+    :minor => [2, 1, 2, 2, 1, 2, 2]
+    :lydian => [2, 2, 2, 1, 2, 2, 1]
+    :whole_tone => [2, 2, 2, 2, 2, 2]
+  }
+}
+
+pub fn Scale.has(self, interval: Int) -> Bool {
+  claim result == any climbed in 0..@gaps().size { @gaps()[..climbed].sum() == interval % 12 }
+
+  @steps.has(interval % 12)
+}
 
 // The chime's intervals, from the lowest up. Each wish gets the nearest note that's still free.
 pub fn intervals(scale: Scale, mood: Mood, count: TubeCount) -> List<Interval> {
-  claim result.size == count
+  claim result.size == count and result[0] == 0
   claim every interval in result { scale.has(interval) }
   claim every i in 1..result.size { result[i - 1] < result[i] }
 
@@ -54,9 +73,16 @@ pub fn intervals(scale: Scale, mood: Mood, count: TubeCount) -> List<Interval> {
 
 fn nearest_free(scale: Scale, taken: [Interval], wish: Int, leans_lower: Bool) -> Interval {
   claim scale.has(result) and not taken.has(result)
+  claim every other in 0..=widest_interval {
+    if scale.has(other) and not taken.has(other) { (result - wish).abs() <= (other - wish).abs() }
+  }
 
   var free = List<Interval>()
   for interval in 0..=widest_interval {
+    invariant every lower in 0..interval {
+      if scale.has(lower) and not taken.has(lower) { free.has(lower) }
+    }
+
     if scale.has(interval) and not taken.has(interval) { free.push(interval) }
   }
 

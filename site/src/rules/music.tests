@@ -1,3 +1,46 @@
+import ./pitch
+
+fn spelled_on_c(label: Str) -> Text {
+  scale = Scale.all.first_where(it => it.label == label) else panic("no such scale")
+  octave = List.filled_by(12, step => Int(step))
+  octave.filter(step => scale.has(step)).map(pitch.letter_of).join(" ")
+}
+
+test spelled_on_c {
+  "Major pentatonic" => "C D E G A"
+  "Minor pentatonic" => "C D♯ F G A♯"
+  "Hirajōshi"        => "C D D♯ G G♯"
+  "Hijaz"            => "C C♯ E F G G♯ A♯"
+  "Major"            => "C D E F G A B"
+  "Minor"            => "C D D♯ F G G♯ A♯"
+  "Lydian"           => "C D E F♯ G A B"
+  "Whole tone"       => "C D E F♯ G♯ A♯"
+}
+
+fn listed(set: [Interval]) -> Text { set.map(interval => "{interval}").join(" ") }
+
+// The three intervals that always stay, and then the others in the order that they're dropped.
+fn kept_and_dropped(mood: Mood, scale: Scale) -> Text {
+  var dropped = List<Interval>()
+  for count in reverse fewest_tubes..most_tubes {
+    smaller = intervals(scale, mood, count)
+    dropped += intervals(scale, mood, count + 1).filter(interval => not smaller.has(interval))
+  }
+
+  "{listed(intervals(scale, mood, fewest_tubes))} / {listed(dropped)}"
+}
+
+// Each scale here has all that its mood wishes for, except that Hijaz lacks 6, 11, 18 and 15.
+test kept_and_dropped {
+  :haunted, :hijaz => "0 5 13 / 16 17 10 8 1"
+  :solemn, :minor  => "0 7 12 / 10 24 17 5 19"
+  :wistful, :minor => "0 3 7 / 19 12 15 10 14"
+  :serene, :major  => "0 4 7 / 16 2 14 12 9"
+  :dreamy, :lydian => "0 11 14 / 16 4 21 18 7"
+  :playful, :major => "0 2 4 / 12 11 9 7 5"
+  :radiant, :major => "0 4 7 / 21 24 19 16 12"
+}
+
 test "a mood gets its wishes where the scale has them" {
   expect intervals(:major, :radiant, 5) == [0, 4, 7, 12, 16]
   expect intervals(:major_pentatonic, :serene, 6) == [0, 4, 7, 9, 12, 14]
@@ -6,6 +49,10 @@ test "a mood gets its wishes where the scale has them" {
 test "between two notes, a dark mood leans lower and a light one higher" {
   expect intervals(:major, :wistful, 3) == [0, 2, 7]
   expect intervals(:minor, :radiant, 3) == [0, 5, 7]
+
+  // In the whole tone scale, every odd wish falls between two notes.
+  expect Mood.all.map(mood => listed(intervals(:whole_tone, mood, 4)))
+    == ["0 2 6 12", "0 6 12 18", "0 2 6 14", "0 4 8 10", "0 8 12 14", "0 2 4 6", "0 4 8 12"]
 }
 
 test "a smaller set only drops a note from a larger one, and keeps the root" {
