@@ -15,6 +15,9 @@ import ./views/scene { Scene }
 
 with Speaker = WebAudio {}
 
+// Apart from the test piece, whatever rings goes through `sound`, which plays a tube's own pitch.
+claim never uses Speaker.ring except [garden.sound, garden.tap_test_piece]
+
 const tube_keys = List.filled_by(most_tubes, i => shortcuts.Command {
   id: i + 1,
   label: "Ring tube {i + 1}",

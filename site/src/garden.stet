@@ -53,10 +53,17 @@ pub fn tap(number: Int) {
 pub fn stir(move: Vector) { @motion.push_striker(move * 0.025) }
 
 pub fn tap_test_piece() {
+  claim before Speaker.ring(partials, _) {
+    partials.first()?.pitch == 10 * bench.chosen.test_hertz.units
+  }
+
   Speaker.ring(tone.partials(bench.pipe.test_piece.pitch(), bench.chosen.metal, tap_strength), 0.0)
 }
 
 fn sound(hung: HungTube, strength: F64) {
+  claim Speaker.ring.calls.size == 1
+  claim before Speaker.ring(partials, _) { partials.first()?.pitch == hung.tube.pitch }
+
   pan = 0.6 * vector.at_turn(F64(hung.seat) / F64(@tubes.size)).x
   Speaker.ring(tone.partials(hung.tube.pitch, bench.chosen.metal, strength), pan)
 }

@@ -1,5 +1,6 @@
 import test_tabs { css, wait }
-import ./helpers { enter, fanfare, open_with }
+import ./helpers { column, enter, fanfare, open_with }
+import ./rules/design { Design }
 
 type Ear {}
 
@@ -11,6 +12,10 @@ Ear is Speaker {
 
 // The pitches of 566, 504, 462 and 400 mm. The notes themselves start at 440,000.
 const fanfare_pitches = [439_511, 554_295, 659_657, 880_000]
+
+// Four more tubes, of 356, 327, 308 and 283 mm, make the largest set.
+const full_fanfare = Design { ..fanfare, stock: [9000], count: 8 }
+const full_pitches: List<Int> = fanfare_pitches + [1_110_970, 1_316_761, 1_484_230, 1_758_044]
 
 fn heard() -> List<Int> { Speaker.ring.calls.map(call => call.args.partials[0].pitch) }
 
@@ -35,6 +40,61 @@ test "a button rings its own tube, even while the breeze is hushed"
   tab.click("Ring C♯5")
   tab.click("Ring A4")
   expect heard() == [554_295, 439_511]
+}
+
+test "each of eight tubes is rung by its button, its key and its picture"
+    with test_tabs, Speaker = Ear {} {
+  tab = open_with(full_fanfare)
+  for note in ["A4", "C♯5", "E5", "A5", "C♯6", "E6", "F♯6", "A6"] { tab.click("Ring {note}") }
+  expect heard() == full_pitches
+  for number in 1..=8 { tab.press("{number}") }
+  expect heard()[8..] == full_pitches
+
+  // Some tubes hang behind others, where a pointer can't reach their middles.
+  wait(100ms)
+  for nth in 1..=8 {
+    tab.fire_event(css(".scene :nth-child({nth} of .tube)"), "click")
+  }
+
+  expect heard()[16..].sorted() == full_pitches
+}
+
+test "the breeze alone rings each of eight tubes, from where it hangs"
+    with test_tabs, Speaker = Ear {} {
+  tab = open_with(full_fanfare)
+  tab.set_frame_rate(10)
+  for number in 1..=8 { tab.press("{number}") }
+  tab.type("Breeze", "4")
+  tab.click("Hear it in the breeze")
+  wait(2s)  // By now the page has played every note in turn, which mustn't count.
+  count = heard().size
+  wait(20s)
+  expect Set.of(heard()[count..]) == Set.of(full_pitches)
+  placed = Speaker.ring.calls.map(call => (call.args.partials[0].pitch, call.args.pan))
+  expect placed[count..].all(strike => placed[..8].has(strike))
+}
+
+test "in a set that was moved or lost notes, each tube rings as the length in its row would"
+    with test_tabs, Speaker = Ear {} {
+  set_time_limit(120s)
+  tab = open_with(Design { ..full_fanfare, test_length: 333, test_hertz: 1234.56 })
+
+  // At the top of the range, 3 to 8 tubes take about 610, 880, 1,170, 1,460, 1,870 and 2,070 mm.
+  for (whole, count) in [(700, 3), (1000, 4), (1300, 5), (1600, 6), (1950, 7), (2300, 8)] {
+    enter(tab, "Length of piece A", "{whole}")
+    lengths = column(tab, "Length").map(cell => cell.cut(' ').0.to_int() else panic("not a length"))
+    expect lengths.size == count
+    rung = heard().size
+    for number in 1..=8 { tab.press_in("Mood", "{number}") }
+    expect heard()[rung..] == lengths.map(length => 1_234_560 * 333 * 333 / (length * length))
+  }
+}
+
+test "a tube rings with its overtones, in the chosen metal" with test_tabs, Speaker = Ear {} {
+  open_with(Design { ..full_fanfare, metal: :copper }).press("8")
+  partials = Speaker.ring.calls[0].args.partials
+  expect partials.map(partial => partial.pitch / 1000) == [1758, 4845, 4850, 9500, 15_704]
+  expect (partials[0].gain, partials[0].fade_seconds) == (0.65, 1.3)
 }
 
 test "a chime that regrows while it's heard plays its new notes in order"
