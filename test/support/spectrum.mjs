@@ -4,6 +4,17 @@ export function level(samples) {
   return Math.sqrt(samples.reduce((sum, sample) => sum + sample * sample, 0) / samples.length);
 }
 
+// The level of what's below about 100 Hz, at 48,000 samples a second.
+export function rumble(samples) {
+  const width = 480;
+  const weigh = (sum, sample, i) => sum + sample * Math.sin(Math.PI * i / width) ** 2;
+  const averages = [];
+  for (let at = 0; at + width <= samples.length; at += width) {
+    averages.push(samples.slice(at, at + width).reduce(weigh, 0) / (width / 2));
+  }
+  return level(averages);
+}
+
 // The Fourier transform, as [real, imaginary] pairs. The number of samples is a power of two.
 function transform(samples) {
   const half = samples.length / 2;
