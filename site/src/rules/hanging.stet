@@ -41,6 +41,10 @@ pub fn Hanging.place_of(self, hung: HungTube) -> Vector {
 // center loses its first overtone.
 pub fn hang(plan: Plan, diameter: Diameter) -> Hanging {
   claim result.tubes.map(hung => hung.tube) == plan.tubes
+  claim every i, hung in result.tubes { hung.number == i + 1 }
+
+  // Each hole is within half a millimeter of 22.4% of its tube.
+  claim every hung in result.tubes { (1000 * hung.hole - 224 * hung.tube.length).abs() <= 500 }
 
   // Every tube clears the disc and the sail, and the striker meets it below its hole.
   claim every hung in result.tubes {

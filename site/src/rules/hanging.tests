@@ -1,3 +1,5 @@
+import ./design
+import ./music
 import ./pitch { TestPiece }
 
 fn fanfare() -> Hanging {
@@ -25,6 +27,35 @@ test "a perfect balance is found where there is one" {
 
 test "every tube gets a seat of its own" (lengths: [u8; 5]) {
   expect balanced_seats(lengths.map(length => Int(length))).sorted() == [0, 1, 2, 3, 4]
+}
+
+// How far off center the weight is, with tubes of these lengths in order around the ring.
+fn off_center(around: [Int]) -> F64 {
+  var x = 0.0, y = 0.0
+  for seat, length in around {
+    angle = (360.0 * F64(seat) / F64(around.size)).to_radians()
+    x += F64(length) * angle.cos()
+    y += F64(length) * angle.sin()
+  }
+
+  x.hypot(y)
+}
+
+fn least_off_center(seated: [Int], waiting: [Int]) -> F64 {
+  leans = List.filled_by(waiting.size, i => {
+    least_off_center(seated + [waiting[i]], waiting[..i] + waiting[i + 1..])
+  })
+
+  leans.min() else off_center(seated)
+}
+
+test "a chime of any size fills every seat, and no other order would balance it better" {
+  chosen = design.Design { stock: [12_000], mood: each(music.Mood.all), count: each(3..=8) }
+  chime = hang(chosen.grow() else panic("it fits"), 25)
+  around = chime.tubes.sorted_by(hung => hung.seat)
+  expect around.map(hung => hung.seat) == List.filled_by(chosen.count, seat => Int(seat))
+  lengths = around.map(hung => hung.tube.length)
+  expect off_center(lengths) <= least_off_center([], lengths) + 0.001
 }
 
 test "in every ring, the tubes are apart and the striker can't pass between them" {
