@@ -4,8 +4,24 @@ import ./music
 import ./packing
 import ./plan { Pipe, Wish }
 
+// Whether the dialed set could be cut with one more piece of this length.
+spec fn would_do(pipe: Pipe, wish: Wish, extra: Size) -> Bool {
+  intervals = music.intervals(wish.scale, wish.mood, wish.count)
+  pipe.can_sound(wish.root, intervals)
+    and packing.can_pack(pipe.needs(wish.root, intervals), [extra] + pipe.stock)
+}
+
 // The shortest single piece that would make a set fit, or none if no piece would.
 pub fn missing_piece(pipe: Pipe, wish: Wish) -> PieceLength? {
+  claim if result is some(length) {
+    would_do(pipe, wish, length)
+      and every shorter in 1..length { not would_do(pipe, wish, shorter) }
+  }
+
+  claim if result is none {
+    every length: PieceLength { not would_do(pipe, wish, length) }
+  }
+
   intervals = music.intervals(wish.scale, wish.mood, wish.count)
   if not pipe.can_sound(wish.root, intervals) { return none }
   needs = pipe.needs(wish.root, intervals)
@@ -21,5 +37,19 @@ pub fn missing_piece(pipe: Pipe, wish: Wish) -> PieceLength? {
 }
 
 fn is_enough(needs: [Size], stock: [Size], extra: Size) -> Bool {
+  claim result == packing.can_pack(needs, [extra] + stock)
+  claim every shorter in 0..extra {
+    if packing.can_pack(needs, [shorter] + stock) { result }
+  }
+
+  // Cuts that fit a shorter piece fit this one too.
+  prove every shorter in 0..extra {
+    every cuts: List<packing.Cut> {
+      if packing.is_packing(cuts, needs, [shorter] + stock) {
+        packing.is_packing(cuts, needs, [extra] + stock)
+      }
+    }
+  }
+
   packing.pack(needs, [extra] + stock) is not none
 }

@@ -38,3 +38,19 @@ test "with no pipe there's no plan, and the page says how much to buy" {
   expect tab.is_visible("Add some pipe, and a chime will grow here.")
   expect tab.is_visible("One more piece of 1,940 mm would give the set that you dialed.")
 }
+
+test "no piece is suggested if even the longest wouldn't do" {
+  // The dialed tubes are 4,243, 3,780, 3,466 and 3,000 mm.
+  tab = open_with(Design { ..fanfare, test_length: 3000, stock: [3002] })
+  expect tab.texts(css("#remedy"))
+    == ["One more piece of 11,495 mm would give the set that you dialed."]
+  enter(tab, "Length of piece A", "3001")
+  expect tab.texts(css("#remedy")).is_empty()
+}
+
+test "no piece is suggested for notes whose tubes would be under 80 mm" {
+  // From C4, the seventh tube that the mood asks for is C6, which would be 73 mm.
+  tab = open_with(Design { ..fanfare, test_length: 80, size: 0, count: 8 })
+  expect verdict(tab) == "8 tubes won't fit even at the top of the range, so 2 notes are dropped."
+  expect tab.texts(css("#remedy")).is_empty()
+}
