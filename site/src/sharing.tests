@@ -36,3 +36,24 @@ test "a damaged link changes nothing" {
   expect tab.is_visible("That link is damaged, so its chime couldn't be opened.")
   expect column(tab, "Length")[0] == "566 mm"
 }
+
+test "a link can't carry what the form would turn down" {
+  expect read(codec.base64_url(`{"stock":[1,12000],"kerf":20}`))
+    == Design { stock: [1, 12_000], kerf: 20 }
+  text = each(
+    `{"stock":[0]}`,
+    `{"stock":[12001]}`,
+    `{"stock":[900.5]}`,
+    `{"stock":[1,2,3,4,5,6,7,8,9,10,11,12,13]}`,
+    `{"kerf":2.5}`,
+    `{"kerf":21}`,
+    `{"test_length":49}`,
+    `{"test_hertz":19.99}`,
+    `{"diameter":4}`,
+    `{"size":37}`,
+    `{"count":2}`,
+    `{"count":9}`,
+  )
+
+  expect read(codec.base64_url(text)) is none
+}

@@ -1,7 +1,13 @@
-import test_tabs { css }
+import test_tabs { BrowserTab, css }
 import ../helpers { column, enter, fanfare, open_with }
 
 with test_tabs
+
+// The first number under this name in the saved design.
+fn saved_figure(tab: BrowserTab, name: Str) -> Text? {
+  saved = try tab.stored(:local, "design")
+  (try saved.cut_text("\"{name}\":").1).cut(',').0.replace("[", "")
+}
 
 test "the table gives each tube's figures" {
   tab = open_with(fanfare)
@@ -47,6 +53,35 @@ test "a pitch that's out of range is turned down, with the reason" {
   expect tab.screen().contains("The test pitch is in hertz, from 20 to 10,000.")
   expect tab.value("Test pitch") == "880.00"
   expect column(tab, "Length")[0] == "566 mm"
+}
+
+test "each field saves both ends of its range as they're typed, and turns down what's beyond" {
+  (field, name, ends, beyond, range) = each(
+    ("Length of piece A", "stock", ["1", "12000"], ["0", "12001"], "1 to 12,000"),
+    ("Test length", "test_length", ["50", "3000"], ["49", "3001"], "50 to 3,000"),
+    ("Test pitch", "test_hertz", ["20.00", "10000.00"], ["19.99", "10000.01"], "20 to 10,000"),
+    ("Outside diameter", "diameter", ["5", "100"], ["4", "101"], "5 to 100"),
+    ("Saw loss per cut", "kerf", ["0", "20"], ["-1", "21"], "0 to 20"),
+  )
+
+  tab = open_with(fanfare)
+  for typed in ends {
+    enter(tab, field, typed)
+    expect saved_figure(tab, name) == typed
+  }
+
+  for typed in beyond {
+    enter(tab, field, typed)
+    expect saved_figure(tab, name) == ends[1]
+  }
+
+  expect tab.screen().contains("from {range}.")
+}
+
+test "a saw loss with a fraction is turned down, and never rounded down" {
+  tab = open_with(fanfare)
+  enter(tab, "Saw loss per cut", each("3.4", "3,4"))
+  expect saved_figure(tab, "kerf") == "2" and tab.screen().contains("Round it up.")
 }
 
 test "a thirteenth piece can't be added" {
