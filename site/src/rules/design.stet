@@ -62,6 +62,16 @@ pub fn Design.grow(self) -> Plan? {
     }
   }
 
+  // They're the notes of her scale and mood, moved no higher than they have to be.
+  claim if result is some(grown) {
+    grown.is_set(@pipe(), music.intervals(@scale, @mood, grown.tubes.size))
+      and grown.tubes.size <= @count
+      and grown.root >= @wish().root
+      and every root in @wish().root..grown.root {
+        not plan.fits(@pipe(), @wish(), grown.tubes.size, root)
+      }
+  }
+
   plan.grow(@pipe(), @wish())
 }
 

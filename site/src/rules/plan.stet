@@ -88,7 +88,7 @@ pub fn grow(pipe: Pipe, wish: Wish) -> Plan? {
 }
 
 // The plan is for this pipe, and has a tube of the right length for each of these intervals.
-spec fn Plan.is_set(self, pipe: Pipe, intervals: [Interval]) -> Bool {
+pub spec fn Plan.is_set(self, pipe: Pipe, intervals: [Interval]) -> Bool {
   @pipe == pipe and @tubes.size == intervals.size and every i, tube in @tubes {
     tube.note == @root + intervals[i] and tube.length == pipe.length_of(tube.note)
   }
