@@ -104,6 +104,8 @@ fn Pipe.cut(self, root: Root, intervals: [Interval]) -> Plan? {
   var tubes = List<Tube>()
   for i, cut in cuts {
     invariant tubes.size == i
+
+    // Each tube so far is its note's, and comes from the piece that the packing chose.
     invariant every j, tube in tubes {
       tube.note == root + intervals[j]
         and tube.length == @length_of(tube.note)
