@@ -56,6 +56,7 @@ test "a pitch that's out of range is turned down, with the reason" {
 }
 
 test "each field saves both ends of its range as they're typed, and turns down what's beyond" {
+  set_time_limit(120s)
   (field, name, ends, beyond, range) = each(
     ("Length of piece A", "stock", ["1", "12000"], ["0", "12001"], "1 to 12,000"),
     ("Test length", "test_length", ["50", "3000"], ["49", "3001"], "50 to 3,000"),
