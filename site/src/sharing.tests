@@ -3,6 +3,8 @@ import ./helpers { column, enter, fanfare, open_with }
 
 with test_tabs
 
+const bring_back = "Bring mine back"
+
 fn copied_address(tab: BrowserTab) -> Text {
   tab.click("Copy a link")
   link = tab.copied() else panic("nothing was copied")
@@ -12,7 +14,7 @@ fn copied_address(tab: BrowserTab) -> Text {
 test "a link opens the same chime in another browser, and later changes outlast a reload" {
   friend = open_tab(copied_address(open_with(fanfare)), browser: "friend")
   expect column(friend, "Length") == ["566 mm", "504 mm", "462 mm", "400 mm"]
-  expect not friend.is_visible("Bring mine back")
+  expect not friend.is_visible(bring_back)
   friend.type("Tubes", "3")
   friend.reload()
   expect column(friend, "Length") == ["566 mm", "504 mm", "462 mm"]
@@ -26,7 +28,17 @@ test "a design that a link replaced can be brought back" {
   expect tab.value("Test length") == "400"
   tab.set_frame_rate(1)
   wait(1m)
-  tab.click("Bring mine back")
+  tab.click(bring_back)
+  expect tab.value("Test length") == "333"
+}
+
+test "a design that a link replaced can still be brought back after a reload" {
+  tab = open_with(fanfare)
+  address = copied_address(tab)
+  enter(tab, "Test length", "333")
+  tab.visit(address)
+  tab.reload()
+  tab.click(bring_back)
   expect tab.value("Test length") == "333"
 }
 
