@@ -42,6 +42,39 @@ test "a design that a link replaced can still be brought back after a reload" {
   expect tab.value("Test length") == "333"
 }
 
+type Step = measure | follow_link | peek_at_link | reload | go_back
+type Steps = List<Step> where it.size <= 6
+
+// Each design is known by its test length. Only her own entry may take the place of one.
+test "whatever links she opens, she can get back to every design as she left it" (steps: Steps) {
+  set_time_limit(120s)
+  (tab, friend) = (open_with(fanfare), open_tab("/", browser: "friend"))
+  var owed = Set.of([tab.value("Test length")])
+  for turn, step in steps {
+    enter(friend, "Test length", "{500 + turn % 2}")
+    match step {
+      :measure => {
+        _ = owed.swap_remove(tab.value("Test length"))
+        enter(tab, "Test length", "{300 + turn}")
+      }
+      :follow_link => tab.visit(copied_address(friend))
+      :peek_at_link => open_tab(copied_address(friend)).close()
+      :reload => tab.reload()
+      :go_back => if tab.is_visible(bring_back) { tab.click(bring_back) }
+    }
+
+    owed.add(tab.value("Test length"))
+  }
+
+  var found = Set<Text>()
+  for _ in 0..owed.size {
+    found.add(tab.value("Test length"))
+    if tab.is_visible(bring_back) { tab.click(bring_back) }
+  }
+
+  expect found == owed
+}
+
 test "a damaged link changes nothing" {
   tab = open_with(fanfare)
   tab.visit("/?chime={each("eyJzdG9", codec.base64_url(`{"kerf":-5}`))}")
