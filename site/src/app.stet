@@ -1,5 +1,6 @@
 // Chimes from One Pipe: grow a set of wind chimes, hear it, and get a plan to cut and hang it.
 import icons { Icon }
+import widgets/dialog
 import widgets/shortcuts
 import widgets/toasts
 import ./bench
@@ -12,6 +13,7 @@ import ./views/cutting_plan { CuttingPlan }
 import ./views/hanging_plan { HangingPlan }
 import ./views/pipe_form { PipeForm }
 import ./views/scene { Scene }
+import ./views/shelf { Shelf }
 
 with Speaker = WebAudio {}
 
@@ -24,7 +26,7 @@ const tube_keys = List.filled_by(most_tubes, i => shortcuts.Command {
   keys: "{i + 1}",
 })
 
-task open_shared_chime { await sharing.open_link() }
+task open_shared_chime { sharing.open_link() }
 
 view Page() {
   var listener = shortcuts.Listener()
@@ -36,6 +38,7 @@ view Page() {
     <Scene/>
     <div class="workshop">
       <Header/>
+      if not bench.set_aside.is_empty() { <Shelf/> }
       <Controls/>
       <PipeForm/>
       if bench.grown is some(cuts) and bench.chime is some(chime) {
@@ -44,6 +47,7 @@ view Page() {
       }
     </div>
     <toasts.ToastList/>
+    <dialog.ConfirmDialog/>
   </main>
 }
 

@@ -4,6 +4,10 @@ import ./rules/design { Design, PieceLength, most_pieces }
 import ./rules/hanging { hang }
 
 live saved = storage.slot("design", Design {})
+live shelf = storage.slot("shelf", List<Design>())
+
+// The designs that made way for another, oldest first.
+pub live set_aside = @shelf.value
 
 pub live chosen = @saved.value
 pub live pipe = @chosen.pipe()
@@ -12,6 +16,25 @@ pub live grown = @chosen.grow()
 pub live chime = @grown.map(it => hang(it, @chosen.diameter))
 
 pub fn change(make_change: pure fn(edit Design)) { @saved.change(make_change) }
+
+// Sets her design aside, unless it's only the sample, and puts this one on the bench. Neither
+// leaves one slot until it's saved in the other, so this returns false if hers couldn't be.
+pub fn switch_to(arriving: Design) -> Bool {
+  leaving = copy @chosen
+  if leaving != arriving and leaving != Design {} {
+    @shelf.change(it => if not it.has(leaving) { it.push(leaving) })
+    if @shelf.has_failed {
+      discard(leaving)
+      return false
+    }
+  }
+
+  @saved.set(arriving)
+  if @set_aside.has(arriving) and not @saved.has_failed { discard(arriving) }
+  true
+}
+
+pub fn discard(unwanted: Design) { @shelf.change(it => it.retain(other => other != unwanted)) }
 
 pub fn add_piece(length: PieceLength) {
   change(it => if it.stock.size < most_pieces { it.stock.push(length) })

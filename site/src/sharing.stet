@@ -10,8 +10,7 @@ import ./rules/design { Design }
 pub action copy_link() {
   skip if running
 
-  code = codec.base64_url(json.encode(bench.chosen))
-  link = "{window.location.origin}{window.location.pathname}?chime={code}"
+  link = "{window.location.origin}{window.location.pathname}{query_for(bench.chosen)}"
   if await Clipboard.write(link) {
     toasts.show("A link to this chime is copied.", kind: :success)
   } else {
@@ -29,16 +28,14 @@ pub fn open_link() {
   }
 
   own = copy bench.chosen
-  bench.change(it => it = copy shared)
-  if own == shared or own == Design {} { return }
-  if await toasts.show_with_button(
-    "This chime has replaced yours.",
-    "Bring mine back",
-    duration: 0s,
-  ) {
-    bench.change(it => it = copy own)
+  if not bench.switch_to(shared) {
+    toasts.show("That link wasn't opened, since there's no room to keep your design.", kind: :error)
+  } else if bench.set_aside.has(own) {
+    toasts.show("This chime is from the link. Yours is set aside.")
   }
 }
+
+fn query_for(shared: Design) -> Text { "?chime={codec.base64_url(json.encode(shared))}" }
 
 fn read(code: Str) -> Design? {
   json.try_decode<Design>(try (try codec.from_base64(code)).utf8())

@@ -1,9 +1,10 @@
+import random
 import test_tabs { BrowserTab, open_tab, wait }
 import ./helpers { column, enter, fanfare, open_with }
 
 with test_tabs
 
-const bring_back = "Bring mine back"
+const bring_back = "Bring back design 1"
 
 fn copied_address(tab: BrowserTab) -> Text {
   tab.click("Copy a link")
@@ -26,6 +27,7 @@ test "a design that a link replaced can be brought back" {
   enter(tab, "Test length", "333")
   tab.visit(address)
   expect tab.value("Test length") == "400"
+  expect tab.is_visible("This chime is from the link. Yours is set aside.")
   tab.set_frame_rate(1)
   wait(1m)
   tab.click(bring_back)
@@ -42,23 +44,34 @@ test "a design that a link replaced can still be brought back after a reload" {
   expect tab.value("Test length") == "333"
 }
 
+test "a link isn't opened if there's no room to keep her design" {
+  tab = open_with(fanfare)
+  address = copied_address(tab)
+  enter(tab, "Test length", "333")
+  tab.set_storage_full(true)
+  tab.visit(address)
+  expect tab.is_visible("That link wasn't opened, since there's no room to keep your design.")
+  expect tab.value("Test length") == "333" and not tab.is_visible(bring_back)
+}
+
 type Step = measure | follow_link | peek_at_link | reload | go_back
-type Steps = List<Step> where it.size <= 6
 
 // Each design is known by its test length. Only her own entry may take the place of one.
-test "whatever links she opens, she can get back to every design as she left it" (steps: Steps) {
+test "whatever links she opens, she can get back to every design as she left it" {
   set_time_limit(120s)
-  (tab, friend) = (open_with(fanfare), open_tab("/", browser: "friend"))
+  var rng = random.new(each(0..8))
+  tab = open_with(fanfare)
+  tab.set_frame_rate(1)
   var owed = Set.of([tab.value("Test length")])
-  for turn, step in steps {
-    enter(friend, "Test length", "{500 + turn % 2}")
-    match step {
+  for turn in 0..12 {
+    link = "/{query_for(Design { ..fanfare, test_length: 500 + turn % 2 })}"
+    match Step.all[rng.below(Step.all.size)] {
       :measure => {
         _ = owed.swap_remove(tab.value("Test length"))
         enter(tab, "Test length", "{300 + turn}")
       }
-      :follow_link => tab.visit(copied_address(friend))
-      :peek_at_link => open_tab(copied_address(friend)).close()
+      :follow_link => tab.visit(link)
+      :peek_at_link => open_tab(link).close()
       :reload => tab.reload()
       :go_back => if tab.is_visible(bring_back) { tab.click(bring_back) }
     }

@@ -1,0 +1,42 @@
+// The designs that made way for a link's. Each stays until she brings it back or discards it.
+import widgets/dialog
+import ../bench
+import ../rules/design { Design }
+import ./words { mm }
+
+pub view Shelf() {
+  <section id="shelf" class="screen-only">
+    <h2>"Set aside"</h2>
+    <ul class="list" tabindex="-1">
+      for i, kept in bench.set_aside key i { <Row number={i + 1} kept={kept}/> }
+    </ul>
+  </section>
+}
+
+// If a design can't be brought back, the page's own notice says that a save has failed.
+view Row(number: Int, kept: Design) {
+  <li>
+    <div>{notes_of(kept)}<small>{pipe_of(kept)}</small></div>
+    <button class="small" aria-label="Bring back design {number}" on.click={_ = bench.switch_to(kept)}>
+      "Bring back"
+    </button>
+    <button class="ghost small" aria-label="Discard design {number}" on.click={ask_to_discard(kept)}>
+      "Discard"
+    </button>
+  </li>
+}
+
+action ask_to_discard(kept: Design) {
+  skip if running
+
+  detail = "{notes_of(kept)}. {pipe_of(kept)}."
+  if await dialog.confirm("Discard this design?", detail, accept: "Discard it", is_destructive: true) {
+    bench.discard(kept)
+  }
+}
+
+fn notes_of(kept: Design) -> Text { "{kept.mood.label}, {kept.scale.label}, {kept.count} tubes" }
+
+fn pipe_of(kept: Design) -> Text {
+  "{mm(kept.stock.sum())} of pipe, of which {mm(kept.test_length)} rings at {kept.test_hertz} Hz"
+}
