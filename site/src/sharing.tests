@@ -95,6 +95,17 @@ test "a damaged link changes nothing" {
   expect column(tab, "Length")[0] == "566 mm"
 }
 
+fn parameter(query: Str, name: Str) -> Text? { (try query.cut_text("{name}=").1).cut('&').0 }
+
+test "a link with one wrong letter in its test pitch is turned down" {
+  tab = open_with(fanfare)
+  address = copied_address(tab)
+  code = parameter(address, "chime") else panic("a link has a chime")
+  tab.visit(address.replace(code, codec.base64_url(json.encode(fanfare).replace("880", "890"))))
+  expect column(tab, "Length")[0] == "566 mm"
+  expect tab.is_visible("That link is damaged, so its chime couldn't be opened.")
+}
+
 test "a link can't carry what the form would turn down" {
   expect read(codec.base64_url(`{"stock":[1,12000],"kerf":20}`))
     == Design { stock: [1, 12_000], kerf: 20 }
