@@ -106,6 +106,19 @@ test "a link with one wrong letter in its test pitch is turned down" {
   expect tab.is_visible("That link is damaged, so its chime couldn't be opened.")
 }
 
+fn opened_by(query: Str) -> Design? { read(try parameter(query, "chime")) }
+
+test "a link gives the design that was sent, and no other if it's damaged" (sent: Design) {
+  query = query_for(sent)
+  expect opened_by(query) == sent
+  for at in 0..query.size {
+    for (lost, added) in [(1, "A"), (1, "x"), (0, "M"), (4, ""), (query.size, "")] {
+      damaged = "{query[..at]}{added}{query[min(at + lost, query.size)..]}"
+      if opened_by(damaged) is some(opened) { expect opened == sent }
+    }
+  }
+}
+
 test "a link can't carry what the form would turn down" {
   expect read(codec.base64_url(`{"stock":[1,12000],"kerf":20}`))
     == Design { stock: [1, 12_000], kerf: 20 }
