@@ -1,6 +1,7 @@
 // A link carries a whole design, so that a friend hears and sees the same chime.
 import browser
 import codec
+import crc
 import json
 import router
 import widgets/toasts
@@ -21,8 +22,9 @@ pub action copy_link() {
 // The design leaves the address once it's read, so that a reload doesn't undo later changes.
 pub fn open_link() {
   code = router.query("chime") else return
+  sent_sum = router.query("check")
   router.replace("?")
-  shared = read(code) else {
+  shared = read_checked(code, sent_sum) else {
     toasts.show("That link is damaged, so its chime couldn't be opened.", kind: :error)
     return
   }
@@ -35,7 +37,18 @@ pub fn open_link() {
   }
 }
 
-fn query_for(shared: Design) -> Text { "?chime={codec.base64_url(json.encode(shared))}" }
+fn query_for(shared: Design) -> Text {
+  code = codec.base64_url(json.encode(shared))
+  "?chime={code}&check={checksum(code)}"
+}
+
+fn checksum(code: Str) -> Text { "{crc.crc32(0, code)}" }
+
+// Older links have no checksum, and still have to open.
+fn read_checked(code: Str, sent_sum: Text?) -> Design? {
+  if sent_sum is some(sum) and sum != checksum(code) { return none }
+  read(code)
+}
 
 fn read(code: Str) -> Design? {
   json.try_decode<Design>(try (try codec.from_base64(code)).utf8())

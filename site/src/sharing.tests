@@ -106,7 +106,9 @@ test "a link with one wrong letter in its test pitch is turned down" {
   expect tab.is_visible("That link is damaged, so its chime couldn't be opened.")
 }
 
-fn opened_by(query: Str) -> Design? { read(try parameter(query, "chime")) }
+fn opened_by(query: Str) -> Design? {
+  read_checked(try parameter(query, "chime"), parameter(query, "check"))
+}
 
 test "a link gives the design that was sent, and no other if it's damaged" (sent: Design) {
   query = query_for(sent)
@@ -117,6 +119,11 @@ test "a link gives the design that was sent, and no other if it's damaged" (sent
       if opened_by(damaged) is some(opened) { expect opened == sent }
     }
   }
+}
+
+test "an older link, which has no checksum, still opens" {
+  tab = open_tab("/?chime={codec.base64_url(json.encode(fanfare))}")
+  expect column(tab, "Length")[0] == "566 mm"
 }
 
 test "a link can't carry what the form would turn down" {
