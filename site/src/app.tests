@@ -1,4 +1,5 @@
-import test_tabs { css, open_tab }
+import json
+import test_tabs { BrowserTab, css, open_tab }
 import ./helpers { column, enter, fanfare, open_with }
 import ./rules/design { Design }
 
@@ -30,6 +31,37 @@ test "two tabs keep each other's changes" {
   enter(second, "Saw loss per cut", "1")
   expect second.texts(css(".sums b")) == ["A · 900 mm", "B · 350 mm"]
   expect column(first, "Length") == column(second, "Length")
+}
+
+// This shows every button: the set has to move up, a length is typed, and two designs are set
+// aside.
+fn fill_page(tab: BrowserTab) {
+  tab.store(:local, "design", json.encode(Design { ..fanfare, stock: [700, 600, 500] }))
+  tab.store(:local, "shelf", json.encode([fanfare, Design { kerf: 3 }]))
+  tab.reload()
+  tab.type("Length of another piece", "350")
+}
+
+fn saved_after(tab: BrowserTab, press: fn()) -> (Text?, Text?) {
+  fill_page(tab)
+  press()
+  (tab.stored(:local, "design"), tab.stored(:local, "shelf"))
+}
+
+test "a double click on any button saves just what one click does" {
+  set_time_limit(5m)
+  tab = open_tab("/")
+  fill_page(tab)
+
+  // `screen` writes each button as "[Major]" or "[Major, on]".
+  buttons =
+    tab.screen().split('[').list()[1..].map(part => Text(part.cut(']').0.replace(", on", "")))
+  expect buttons.has("Add it") and buttons.has("Bring back design 2")
+  unlike = buttons.filter(button => {
+    saved_after(tab, () => tab.double_click(button)) != saved_after(tab, () => tab.click(button))
+  })
+
+  expect unlike == []
 }
 
 test "the largest chime fits a phone" {
