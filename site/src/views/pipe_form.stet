@@ -49,6 +49,9 @@ view Stock() {
 view Piece(piece: Int, length: Int) {
   live name = words.piece_name(piece)
 
+  // The next piece takes this one's place, and mustn't go with the rest of a double click.
+  fn remove(event: PointerEvent) { if event.click_count <= 1 { bench.remove_piece(piece) } }
+
   <div class="input piece">
     <b aria-hidden="true">{@name}</b>
     <input
@@ -61,7 +64,7 @@ view Piece(piece: Int, length: Int) {
     <button
       class="ghost icon small"
       aria-label="Remove piece {@name}"
-      on.click={bench.remove_piece(piece)}
+      on.click={remove(event)}
     >
       <Icon name={icons.x}/>
     </button>

@@ -13,11 +13,18 @@ pub view Shelf() {
   </section>
 }
 
-// If a design can't be brought back, the page's own notice says that a save has failed.
 view Row(number: Int, kept: Design) {
+  fn bring_back(event: PointerEvent) {
+    // By the second half of a double click, this row has another design.
+    if event.click_count > 1 { return }
+
+    // If this is refused, the page's own notice says that a save has failed.
+    _ = bench.switch_to(kept)
+  }
+
   <li>
     <div>{notes_of(kept)}<small>{pipe_of(kept)}</small></div>
-    <button class="small" aria-label="Bring back design {number}" on.click={_ = bench.switch_to(kept)}>
+    <button class="small" aria-label="Bring back design {number}" on.click={bring_back(event)}>
       "Bring back"
     </button>
     <button class="ghost small" aria-label="Discard design {number}" on.click={ask_to_discard(kept)}>
