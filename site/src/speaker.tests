@@ -151,6 +151,13 @@ test "a number key rings its tube, unless it's typed in a field" with test_tabs,
   expect heard() == [659_657, 439_511]
 }
 
+test "a number key that's held down rings its tube once" with test_tabs, Speaker = Ear {} {
+  tab = open_with(fanfare)
+  tab.key_down("3")
+  for _ in 0..3 { tab.key_repeat("3") }
+  expect heard() == [659_657]
+}
+
 test "a tube in the picture rings when it's clicked" with test_tabs, Speaker = Ear {} {
   tab = open_with(fanfare)
   wait(100ms)
