@@ -158,6 +158,22 @@ test "a number key that's held down rings its tube once" with test_tabs, Speaker
   expect heard() == [659_657]
 }
 
+test "wherever the focus is, a key rings nothing more for being held"
+    with test_tabs, Speaker = Ear {} {
+  set_time_limit(120s)
+  tab = open_with(full_fanfare)
+  tab.focus(each("Ring A4", "Mood", css("#test-note")))
+  for key in ["1", "2", "3", "4", "5", "6", "7", "8", "enter", "space"] {
+    tab.key_down(key)
+    count = heard().size
+    tab.key_repeat(key)
+    expect heard().size == count
+    tab.key_up(key)
+  }
+
+  expect heard()[..8] == full_pitches
+}
+
 test "a tube in the picture rings when it's clicked" with test_tabs, Speaker = Ear {} {
   tab = open_with(fanfare)
   wait(100ms)
