@@ -31,8 +31,13 @@ task open_shared_chime { sharing.open_link() }
 view Page() {
   var listener = shortcuts.Listener()
 
+  fn ring_by_key(event: KeyEvent) {
+    number = @listener.press(event, tube_keys) else return
+    if not event.repeat { garden.tap(number) }
+  }
+
   <main
-    on.keydown={if @listener.press(event, tube_keys) is some(number) { garden.tap(number) }}
+    on.keydown={ring_by_key(event)}
     class="metal-{bench.chosen.metal.name}"
   >
     <Scene/>
