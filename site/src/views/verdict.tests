@@ -54,3 +54,16 @@ test "no piece is suggested for notes whose tubes would be under 80 mm" {
   expect verdict(tab) == "8 tubes won't fit even at the top of the range, so 2 notes are dropped."
   expect tab.texts(css("#remedy")).is_empty()
 }
+
+test "her stock isn't blamed for tubes that would be too short to hang" {
+  tab = open_with(Design { stock: [12_000], test_length: 50, test_hertz: 200.00 })
+  expect not tab.screen().contains("Add some pipe")
+  expect tab.screen().contains("under 80 mm")
+}
+
+test "scraps that only suit another mood aren't called useless" {
+  tab = open_with(Design { stock: List.filled(6, design.PieceLength(280)), mood: :dreamy })
+  expect verdict(tab).contains("Try another mood")
+  tab.type("Mood", "5")
+  expect column(tab, "Tube").size == 6
+}
