@@ -67,3 +67,22 @@ test "scraps that only suit another mood aren't called useless" {
   tab.type("Mood", "5")
   expect column(tab, "Tube").size == 6
 }
+
+// What a full stock would give shows whether it's pipe that she lacks.
+test "the page blames her stock just when more pipe would help" {
+  chosen = Design {
+    ..fanfare,
+    stock: each([], [400], [12_000]),
+    test_length: each(50, 65, 80, 120),
+    size: each(0, 6),
+    count: 8,
+  }
+
+  kept = chosen.grow()?.tubes.size else 0
+  with_plenty = Design { ..chosen, stock: [12_000] }.grow()?.tubes.size else 0
+  said = open_with(chosen).texts(css(".verdict, .bare")).join(" ")
+  expect said.contains("won't fit") == (0 < kept < 8 and with_plenty == 8)
+  expect said.contains("Add some pipe") == (kept == 0 and with_plenty > 0)
+  expect said.contains("Not even three") == (kept == 0 and with_plenty > 0)
+  expect said.contains("under 80 mm") == (with_plenty < 8)
+}
