@@ -1,8 +1,15 @@
 // Works out how much more pipe a set would need, to be cut just as it's dialed.
 import ./design { PieceLength, longest_piece }
-import ./music
+import ./music { TubeCount }
 import ./packing
 import ./plan { Pipe, Wish }
+
+// Whether the set with this many tubes has one that's too short to hang. Moving it higher only
+// shortens that tube, so no amount of pipe would help.
+pub fn is_too_small(pipe: Pipe, wish: Wish, count: TubeCount) -> Bool {
+  intervals = music.intervals(wish.scale, wish.mood, count)
+  intervals.any(step => pipe.length_of(wish.root + step) < plan.shortest_tube)
+}
 
 // Whether the dialed set could be cut with one more piece of this length.
 spec fn would_do(pipe: Pipe, wish: Wish, extra: Size) -> Bool {

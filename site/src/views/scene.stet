@@ -1,6 +1,8 @@
 // The garden in which the chime hangs.
 import ../bench
 import ../garden
+import ../rules/music { fewest_tubes }
+import ../rules/shortfall { is_too_small }
 import ../rules/vector { Vector }
 import ./chime_picture { ChimePicture }
 import ./player { Player }
@@ -23,6 +25,8 @@ pub view Scene() {
     </svg>
     if bench.chime is some(chime) {
       <Player chime={chime}/>
+    } else if is_too_small(bench.pipe, bench.wish, fewest_tubes) {
+      <p class="bare">"These tubes would be too short to hang."</p>
     } else {
       <p class="bare">"Add some pipe, and a chime will grow here."</p>
     }

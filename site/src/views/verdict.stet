@@ -1,9 +1,10 @@
 // Says whether the set fits as it's dialed, what was changed if not, and what would mend that.
 import ../bench
 import ../rules/design { most_pieces }
+import ../rules/music { fewest_tubes }
 import ../rules/pitch { name_of }
-import ../rules/plan { Plan, Wish }
-import ../rules/shortfall { missing_piece }
+import ../rules/plan { Plan, Wish, shortest_tube }
+import ../rules/shortfall { is_too_small, missing_piece }
 import ./words { mm }
 
 pub view Verdict() {
@@ -14,11 +15,21 @@ pub view Verdict() {
     <p id="verdict" role="status">
       if bench.grown is some(grown) {
         {describe(grown, bench.wish)}
+      } else if is_too_small(bench.pipe, bench.wish, fewest_tubes) {
+        "No chime can be made at this size."
       } else {
-        "Not even three tubes can be cut from this pipe. Check its lengths and the test piece."
+        "Not even three tubes of this mood can be cut from your pipe. "
+        "Try another mood, or check the lengths and the test piece."
       }
     </p>
-    if not @is_as_dialed { <Remedy/> }
+    if is_too_small(bench.pipe, bench.wish, bench.wish.count) {
+      <p class="muted">
+        "The set that you dialed has a tube under {mm(shortest_tube)}, which is too short to hang. "
+        "Check the test piece, or try a larger size."
+      </p>
+    } else if not @is_as_dialed {
+      <Remedy/>
+    }
   </div>
 }
 
@@ -38,7 +49,13 @@ fn describe(grown: Plan, wish: Wish) -> Text {
   rise = grown.root - wish.root
   move = "up {rise.with_noun("semitone", "semitones")}, from {name_of(wish.root)} to {name_of(grown.root)}"
   dropped = wish.count - grown.tubes.size
-  loss = "{wish.count} tubes won't fit even at the top of the range, so {dropped.with_noun("note is", "notes are")} dropped."
+  trouble = if is_too_small(grown.pipe, wish, wish.count) {
+    "can't be made at this size"
+  } else {
+    "won't fit even at the top of the range"
+  }
+
+  loss = "{wish.count} tubes {trouble}, so {dropped.with_noun("note is", "notes are")} dropped."
 
   match (rise, dropped) {
     (0, 0) => "All {wish.count} tubes fit your pipe, just as you dialed them."

@@ -51,7 +51,7 @@ test "no piece is suggested if even the longest wouldn't do" {
 test "no piece is suggested for notes whose tubes would be under 80 mm" {
   // From C4, the seventh tube that the mood asks for is C6, which would be 73 mm.
   tab = open_with(Design { ..fanfare, test_length: 80, size: 0, count: 8 })
-  expect verdict(tab) == "8 tubes won't fit even at the top of the range, so 2 notes are dropped."
+  expect verdict(tab) == "8 tubes can't be made at this size, so 2 notes are dropped."
   expect tab.texts(css("#remedy")).is_empty()
 }
 
