@@ -36,10 +36,7 @@ view Page() {
     if not event.repeat { garden.tap(number) }
   }
 
-  <main
-    on.keydown={ring_by_key(event)}
-    class="metal-{bench.chosen.metal.name}"
-  >
+  <main on.keydown={ring_by_key(event)} class="metal-{bench.chosen.metal.name}">
     <Scene/>
     <div class="workshop">
       <Header/>

@@ -50,7 +50,9 @@ view Piece(piece: Int, length: Int) {
   live name = words.piece_name(piece)
 
   // The next piece takes this one's place, and mustn't go with the rest of a double click.
-  fn remove(event: PointerEvent) { if event.click_count <= 1 { bench.remove_piece(piece) } }
+  fn remove(event: PointerEvent) {
+    if event.click_count <= 1 { bench.remove_piece(piece) }
+  }
 
   <div class="input piece">
     <b aria-hidden="true">{@name}</b>
@@ -61,11 +63,7 @@ view Piece(piece: Int, length: Int) {
       on.change={bench.resize_piece(piece, read_piece(value) else return)}
     />
     <span>"mm"</span>
-    <button
-      class="ghost icon small"
-      aria-label="Remove piece {@name}"
-      on.click={remove(event)}
-    >
+    <button class="ghost icon small" aria-label="Remove piece {@name}" on.click={remove(event)}>
       <Icon name={icons.x}/>
     </button>
   </div>

@@ -27,7 +27,11 @@ view Row(number: Int, kept: Design) {
     <button class="small" aria-label="Bring back design {number}" on.click={bring_back(event)}>
       "Bring back"
     </button>
-    <button class="ghost small" aria-label="Discard design {number}" on.click={ask_to_discard(kept)}>
+    <button
+      class="ghost small"
+      aria-label="Discard design {number}"
+      on.click={ask_to_discard(kept)}
+    >
       "Discard"
     </button>
   </li>
@@ -37,7 +41,12 @@ action ask_to_discard(kept: Design) {
   skip if running
 
   detail = "{notes_of(kept)}. {pipe_of(kept)}."
-  if await dialog.confirm("Discard this design?", detail, accept: "Discard it", is_destructive: true) {
+  if await dialog.confirm(
+    "Discard this design?",
+    detail,
+    accept: "Discard it",
+    is_destructive: true,
+  ) {
     bench.discard(kept)
   }
 }
