@@ -55,6 +55,7 @@ pub fn stir(move: Vector) { @motion.push_striker(move * 0.025) }
 pub fn tap_test_piece() {
   claim before Speaker.ring(partials, _) {
     partials.first()?.pitch == 10 * bench.chosen.test_hertz.units
+      and every partial in partials { partial.pitch >= partials[0].pitch }
   }
 
   Speaker.ring(tone.partials(bench.pipe.test_piece.pitch(), bench.chosen.metal, tap_strength), 0.0)
@@ -62,7 +63,10 @@ pub fn tap_test_piece() {
 
 fn sound(hung: HungTube, strength: F64) {
   claim Speaker.ring.calls.size == 1
-  claim before Speaker.ring(partials, _) { partials.first()?.pitch == hung.tube.pitch }
+  claim before Speaker.ring(partials, _) {
+    partials.first()?.pitch == hung.tube.pitch
+      and every partial in partials { partial.pitch >= hung.tube.pitch }
+  }
 
   pan = 0.6 * vector.at_turn(F64(hung.seat) / F64(@tubes.size)).x
   Speaker.ring(tone.partials(hung.tube.pitch, bench.chosen.metal, strength), pan)

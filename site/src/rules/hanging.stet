@@ -51,6 +51,15 @@ pub fn hang(plan: Plan, diameter: Diameter) -> Hanging {
     headroom <= hung.top < hung.cord() < result.striker_drop < hung.bottom() < result.sail_drop
   }
 
+  // This says it without the code's `headroom`, `cord` or `bottom`, where a slip could hide.
+  claim every hung in result.tubes {
+    0 < hung.top
+      and hung.top + hung.hole
+        < result.striker_drop
+        < hung.top + hung.tube.length
+        < result.sail_drop
+  }
+
   lengths = plan.tubes.map(tube => tube.length)
   longest = lengths.max() else panic("a plan has tubes")
   shortest = lengths.min() else panic("a plan has tubes")
