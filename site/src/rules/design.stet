@@ -72,6 +72,10 @@ pub fn Design.grow(self) -> Plan? {
       }
   }
 
+  // The tests try every note's pitch and every set's notes, which is all that could panic in these.
+  claim never panics except [pitch.of_note, Pipe.length_of, music.nearest_free, "deep recursion"]
+  claim terminates
+
   plan.grow(@pipe(), @wish())
 }
 

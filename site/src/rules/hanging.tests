@@ -29,6 +29,12 @@ test "every tube gets a seat of its own" (lengths: [u8; 5]) {
   expect balanced_seats(lengths.map(length => Int(length))).sorted() == [0, 1, 2, 3, 4]
 }
 
+test "any design's plan can be hung, with a tube in every seat" (chosen: design.Design) {
+  chime = hang(chosen.grow() else return, chosen.diameter)
+  seats = chime.tubes.map(hung => hung.seat)
+  expect seats.sorted() == List.filled_by(seats.size, seat => Int(seat))
+}
+
 // How far off center the weight is, with tubes of these lengths in order around the ring.
 fn off_center(around: [Int]) -> F64 {
   var x = 0.0, y = 0.0
