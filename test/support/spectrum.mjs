@@ -4,6 +4,14 @@ export function level(samples) {
   return Math.sqrt(samples.reduce((sum, sample) => sum + sample * sample, 0) / samples.length);
 }
 
+// The amplitude of one tone, whatever else is sounding.
+export function levelAt({ samples, rate }, hertz) {
+  const faded = samples.map((sample, i) => sample * Math.sin(Math.PI * i / samples.length) ** 2);
+  const step = 2 * Math.PI * hertz / rate;
+  const along = wave => faded.reduce((sum, sample, i) => sum + sample * wave(step * i), 0);
+  return 4 * Math.hypot(along(Math.cos), along(Math.sin)) / samples.length;
+}
+
 // The level of what's below about 100 Hz, at 48,000 samples a second.
 export function rumble(samples) {
   const width = 480;
