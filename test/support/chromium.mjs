@@ -81,20 +81,33 @@ async function openTab(send, url, prepare, args) {
   }
 
   // This is a press of the mouse, since a script's click doesn't permit a page to make sound.
-  async function click(label) {
+  async function click(label, selector = "button") {
     let middle;
-    await until(`the button "${label}"`, async () => (middle = await run(middleOfButton, label)));
+    await until(label ?? selector, async () => (middle = await run(middleOf, selector, label)));
     for (const type of ["mousePressed", "mouseReleased"]) {
       await call("Input.dispatchMouseEvent", { type, ...middle, button: "left", clickCount: 1 });
     }
   }
 
-  return { run, click, close: () => send("Target.closeTarget", { targetId }) };
+  async function press(key) {
+    for (const type of ["keyDown", "keyUp"]) await call("Input.dispatchKeyEvent", { type, key });
+  }
+
+  return {
+    run,
+    click,
+    clickOn: selector => click(null, selector),
+    press,
+    close: () => send("Target.closeTarget", { targetId }),
+  };
 }
 
-function middleOfButton(label) {
-  const buttons = [...document.querySelectorAll("button")];
-  const box = buttons.find(it => (it.ariaLabel ?? it.innerText) === label)?.getBoundingClientRect();
+// Of several matches this takes the last, which is drawn in front.
+function middleOf(selector, label) {
+  const found = [...document.querySelectorAll(selector)]
+    .findLast(it => label === null || (it.ariaLabel ?? it.innerText) === label);
+  found?.scrollIntoView({ block: "nearest" });
+  const box = found?.getBoundingClientRect();
   return box && { x: box.x + box.width / 2, y: box.y + box.height / 2 };
 }
 

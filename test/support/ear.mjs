@@ -38,3 +38,11 @@ export async function pause() {
   listenAfresh();
   started.length = 0;
 }
+
+// Keeps the page from having its sound back, as during a call, until `endCall` is run.
+export function startCall() {
+  const { context } = ear;
+  const ended = new Promise(resolve => { window.endCall = resolve; });
+  const resumed = ended.then(() => { delete context.resume; return context.resume(); });
+  context.resume = () => resumed;
+}
