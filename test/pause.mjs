@@ -40,7 +40,7 @@ async function ringAndPause(tab, button) {
 const strikes = {
   "a tube's button": ["A4", tab => tab.click("Ring A4")],
   "a number key": ["A4", tab => tab.press("2")],
-  "a tube in the picture": ["G5", tab => tab.clickOn(".scene .tube path[fill]")],
+  "the picture's front tube": ["A4", tab => tab.clickOn(".scene .tube path[fill]")],
   "the test piece's button": ["test", tab => tab.clickOn("#test-note")],
 };
 

@@ -42,6 +42,9 @@ const recording = { numberOfChannels: 2, length: 2 ** 18, sampleRate: 48_000 };
 function useRecorder(design, recording) {
   localStorage.design = JSON.stringify(design);
   window.recorder = new OfflineAudioContext(recording);
+
+  // It's stopped for each press, which the page mustn't take for a pause.
+  Object.defineProperty(recorder, "state", { value: "running" });
   window.AudioContext = function () { return recorder; };
 }
 

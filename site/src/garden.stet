@@ -25,12 +25,16 @@ live tubes = bench.chime?.tubes else []
 live pitches = @tubes.map(hung => hung.tube.pitch)
 live full_grown = bench.chime.map(figure.of_chime) else Figure {}
 
-pub fn set_breeze(chosen: Breeze) { @breeze = chosen }
+pub fn set_breeze(chosen: Breeze) {
+  @breeze = chosen
+  if @is_listening { Speaker.wake() }
+}
 
 pub fn toggle_listening() {
   if @is_listening { return hush() }
   @is_listening = true
   if @breeze == :still { @breeze = :gentle }
+  Speaker.wake()
   Speaker.blow(@motion.wind(@breeze))
 }
 
@@ -41,35 +45,36 @@ fn hush() {
 }
 
 // Rings a tube by hand, if the chime has one with this number.
-pub fn tap(number: Int) {
+pub fn tap(number: Int, is_pressed: Bool = true) {
   hung = @tubes.get(number - 1) else return
   @motion.set_seats(@tubes.size)
   @motion.push_tube(hung.seat)
   @drawn.light(number - 1)
-  sound(hung, tap_strength)
+  sound(hung, tap_strength, is_pressed)
 }
 
 // A pointer that sweeps past the chime stirs the air. The move is in pixels.
 pub fn stir(move: Vector) { @motion.push_striker(move * 0.025) }
 
 pub fn tap_test_piece() {
-  claim before Speaker.ring(partials, _) {
+  claim before Speaker.ring(partials, _, _) {
     partials.first()?.pitch == 10 * bench.chosen.test_hertz.units
       and every partial in partials { partial.pitch >= partials[0].pitch }
   }
 
-  Speaker.ring(tone.partials(bench.pipe.test_piece.pitch(), bench.chosen.metal, tap_strength), 0.0)
+  partials = tone.partials(bench.pipe.test_piece.pitch(), bench.chosen.metal, tap_strength)
+  Speaker.ring(partials, 0.0, is_pressed: true)
 }
 
-fn sound(hung: HungTube, strength: F64) {
+fn sound(hung: HungTube, strength: F64, is_pressed: Bool) {
   claim Speaker.ring.calls.size == 1
-  claim before Speaker.ring(partials, _) {
+  claim before Speaker.ring(partials, _, _) {
     partials.first()?.pitch == hung.tube.pitch
       and every partial in partials { partial.pitch >= hung.tube.pitch }
   }
 
   pan = 0.6 * vector.at_turn(F64(hung.seat) / F64(@tubes.size)).x
-  Speaker.ring(tone.partials(hung.tube.pitch, bench.chosen.metal, strength), pan)
+  Speaker.ring(tone.partials(hung.tube.pitch, bench.chosen.metal, strength), pan, is_pressed)
 }
 
 task animate {
@@ -97,7 +102,7 @@ fn advance(seconds: F64) {
   for strike in @motion.advance(seconds, @breeze) {
     hung = @tubes.first_where(it => it.seat == strike.seat) else panic("every seat has a tube")
     @drawn.light(hung.number - 1)
-    if @is_listening { sound(hung, strike.strength) }
+    if @is_listening { sound(hung, strike.strength, is_pressed: false) }
   }
 }
 
@@ -117,8 +122,9 @@ task introduce_notes {
 
   if @tubes.is_empty() { return hush() }
   Speaker.damp()
+  Speaker.wake()
   for number in 1..=@tubes.size {
     await sleep(220ms)
-    tap(number)
+    tap(number, is_pressed: false)
   }
 }

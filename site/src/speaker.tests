@@ -5,7 +5,8 @@ import ./rules/design { Design }
 type Ear {}
 
 Ear is Speaker {
-  fn ring(self, _partials: [Partial], _pan: F64) {}
+  fn ring(self, _partials: [Partial], _pan: F64, _is_pressed: Bool) {}
+  fn wake(self) {}
   fn blow(self, _wind: F64) {}
   fn damp(self) {}
 }
