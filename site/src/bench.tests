@@ -1,6 +1,7 @@
+import codec
 import json
 import test_tabs { BrowserTab, css, open_tab, wait }
-import ./helpers { column }
+import ./helpers { column, enter, fanfare }
 
 with test_tabs
 
@@ -32,3 +33,100 @@ test "a design that can't be read gives the sample, with a notice until she chan
 }
 
 test "a first visit has no notice" { expect notices(open_tab("/")) == [] }
+
+// None of its figures is the sample's.
+const hers = Design { ..fanfare, test_length: 333, kerf: 3, metal: :brass }
+
+fn figures(tab: BrowserTab) -> List<Text> {
+  fields = [
+    "Length of piece A", "Test length", "Test pitch", "Metal", "Outside diameter",
+    "Saw loss per cut", "Mood", "Size", "Tubes",
+  ]
+
+  fields.map(field => tab.value(field)) + tab.texts(css(".scales [aria-pressed=true]"))
+}
+
+fn damaged(text: Str) -> List<Text> {
+  var texts: List<Text> = ["null", "\{}", "[\{}]", "7"]
+  for at in 0..text.size by 9 { texts += [Text(text[..at]), "{text[..at]}x{text[at + 1..]}"] }
+  texts
+}
+
+test "however her design is damaged, she gets all of her figures, or the sample and the notice" {
+  set_time_limit(120s)
+  tab = open_tab("/")
+  sample = figures(tab)
+  tab.store(:local, "design", json.encode(hers))
+  own = figures(tab)
+  expect own != sample and notices(tab) == []
+  misread = damaged(json.encode(hers)).filter(text => {
+    tab.store(:local, "design", text)
+    if figures(tab) == sample { notices(tab) != [design_notice] } else { figures(tab) != own }
+  })
+
+  expect misread == []
+}
+
+test "however the designs that she set aside are damaged, she's told" {
+  set_time_limit(120s)
+  tab = open_tab("/")
+  unsaid = damaged(json.encode([hers])).filter(text => {
+    tab.store(:local, "shelf", text)
+    notices(tab) != ["The designs that you set aside couldn't be read."]
+  })
+
+  expect unsaid == []
+  tab.store(:local, "shelf", json.encode([hers]))
+  expect notices(tab) == [] and tab.is_visible("Bring back design 1")
+}
+
+test "a design that's only the sample, or has a figure too many or too few, can be read" {
+  sample = json.encode(Design {})
+  tab = open_saved("design", each(sample, sample.replace("}", `,"cord":2}`), `{"kerf":3}`))
+  expect notices(tab) == []
+}
+
+test "the notice outlasts whatever leaves the design as it is, and is printed" {
+  tab = open_saved("design", cut_off)
+  for button in ["Major pentatonic", "Ring F4", "Hear it in the breeze", "Hush", "Copy a link"] {
+    tab.click(button)
+  }
+
+  tab.type("Breeze", "0")
+  enter(tab, "Test pitch", "942")
+  enter(tab, "Test length", "1")
+  expect notices(tab) == [design_notice]
+  tab.reload()
+  tab.set_printing(true)
+  expect tab.is_visible(design_notice)
+}
+
+test "a notice that's dismissed is back on a later visit, or if another design is lost" {
+  (key, readable) = each(("design", json.encode(hers)), ("shelf", "[]"))
+  tab = open_saved(key, cut_off)
+  tab.click("Dismiss")
+  expect notices(tab) == []
+  tab.reload()
+  expect notices(tab).size == 1
+  tab.click("Dismiss")
+  tab.store(:local, key, readable)
+  tab.store(:local, key, cut_off)
+  expect notices(tab).size == 1
+}
+
+test "a change that couldn't be saved doesn't hide the notice from the next visit" {
+  tab = open_saved("design", cut_off)
+  tab.set_storage_full(true)
+  tab.click("Hijaz")
+  expect notices(tab) == []
+  tab.reload()
+  expect notices(tab) == [design_notice]
+}
+
+test "a link that takes the place of a design that can't be read says so" {
+  tab = open_saved("design", cut_off)
+  tab.visit("/?chime={codec.base64_url(json.encode(each(hers, Design {})))}")
+  tab.set_frame_rate(1)
+  wait(1m)
+  expect tab.is_visible("This chime is from the link. Your saved design couldn't be read.")
+}
