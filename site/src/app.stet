@@ -11,6 +11,7 @@ import ./speaker { Speaker, WebAudio }
 import ./views/controls { Controls }
 import ./views/cutting_plan { CuttingPlan }
 import ./views/hanging_plan { HangingPlan }
+import ./views/notices { Notices }
 import ./views/pipe_form { PipeForm }
 import ./views/scene { Scene }
 import ./views/shelf { Shelf }
@@ -37,6 +38,7 @@ view Page() {
   }
 
   <main on.keydown={ring_by_key(event)} class="metal-{bench.chosen.metal.name}">
+    <Notices/>
     <Scene/>
     <div class="workshop">
       <Header/>

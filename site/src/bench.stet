@@ -2,9 +2,15 @@
 import storage
 import ./rules/design { Design, PieceLength, most_pieces }
 import ./rules/hanging { hang }
+import ./rules/saving
 
-live saved = storage.slot("design", Design {})
-live shelf = storage.slot("shelf", List<Design>())
+live saved = storage.slot("design", Design {}, from_text: saving.read_design)
+live shelf = storage.slot("shelf", List<Design>(), from_text: saving.read_shelf)
+
+// The sample, or an empty shelf, is standing in for what she saved. A slot that can't be read may
+// have something else: what it read earlier, or a change that there was no room to save.
+pub live is_design_unreadable = @saved.is_unreadable and @chosen == Design {}
+pub live is_shelf_unreadable = @shelf.is_unreadable and @set_aside.is_empty()
 
 // The designs that made way for another, oldest first.
 pub live set_aside = @shelf.value

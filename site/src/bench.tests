@@ -10,16 +10,21 @@ const cut_off = `{"stock":[2400,950],"test_len`
 const design_notice = "Your saved design couldn't be read, so these are the sample's figures. "
   + "Enter your own pipe and test piece before you saw."
 
-fn open_saved(key: Str, text: Str) -> BrowserTab {
-  tab = open_tab("/")
+fn reload_with(tab: BrowserTab, key: Str, text: Str) {
   tab.store(:local, key, text, is_heard: false)
   tab.reload()
+}
+
+fn open_saved(key: Str, text: Str) -> BrowserTab {
+  tab = open_tab("/")
+  reload_with(tab, key, text)
   tab
 }
 
 fn notices(tab: BrowserTab) -> List<Text> { tab.texts(css(".notice p")) }
 
 test "a design that can't be read gives the sample, with a notice until she changes it" {
+  set_time_limit(120s)
   tab = open_saved("design", each(cut_off, json.encode(Design {}).replace(`:6}`, `:9}`)))
   expect column(tab, "Length") == ["657 mm", "585 mm", "537 mm", "507 mm", "465 mm", "438 mm"]
   expect notices(tab) == [design_notice]
@@ -53,14 +58,14 @@ fn damaged(text: Str) -> List<Text> {
 }
 
 test "however her design is damaged, she gets all of her figures, or the sample and the notice" {
-  set_time_limit(120s)
+  set_time_limit(5m)
   tab = open_tab("/")
   sample = figures(tab)
   tab.store(:local, "design", json.encode(hers))
   own = figures(tab)
   expect own != sample and notices(tab) == []
   misread = damaged(json.encode(hers)).filter(text => {
-    tab.store(:local, "design", text)
+    reload_with(tab, "design", text)
     if figures(tab) == sample { notices(tab) != [design_notice] } else { figures(tab) != own }
   })
 
@@ -68,10 +73,10 @@ test "however her design is damaged, she gets all of her figures, or the sample 
 }
 
 test "however the designs that she set aside are damaged, she's told" {
-  set_time_limit(120s)
+  set_time_limit(5m)
   tab = open_tab("/")
   unsaid = damaged(json.encode([hers])).filter(text => {
-    tab.store(:local, "shelf", text)
+    reload_with(tab, "shelf", text)
     notices(tab) != ["The designs that you set aside couldn't be read."]
   })
 
@@ -87,6 +92,7 @@ test "a design that's only the sample, or has a figure too many or too few, can 
 }
 
 test "the notice outlasts whatever leaves the design as it is, and is printed" {
+  set_time_limit(120s)
   tab = open_saved("design", cut_off)
   for button in ["Major pentatonic", "Ring F4", "Hear it in the breeze", "Hush", "Copy a link"] {
     tab.click(button)
@@ -101,17 +107,28 @@ test "the notice outlasts whatever leaves the design as it is, and is printed" {
   expect tab.is_visible(design_notice)
 }
 
-test "a notice that's dismissed is back on a later visit, or if another design is lost" {
-  (key, readable) = each(("design", json.encode(hers)), ("shelf", "[]"))
-  tab = open_saved(key, cut_off)
+test "a notice that's dismissed is back on a later visit" {
+  tab = open_saved(each("design", "shelf"), cut_off)
   tab.click("Dismiss")
   expect notices(tab) == []
   tab.reload()
   expect notices(tab).size == 1
+}
+
+test "a design that's damaged while the page is open stays on it, and a change saves it again" {
+  tab = open_saved("design", json.encode(hers))
+  tab.store(:local, "design", cut_off)
+  expect notices(tab) == [] and tab.value("Test length") == "333"
+  tab.click("Hijaz")
+  expect tab.stored(:local, "design") == json.encode(Design { ..hers, scale: :hijaz })
+}
+
+test "the dials stay where they are when the notice goes" {
+  tab = open_saved("design", cut_off)
+  tab.resize(1280, 800)
+  before = tab.bounding_box(css("#size-dial svg"))
   tab.click("Dismiss")
-  tab.store(:local, key, readable)
-  tab.store(:local, key, cut_off)
-  expect notices(tab).size == 1
+  expect tab.bounding_box(css("#size-dial svg")) == before
 }
 
 test "a change that couldn't be saved doesn't hide the notice from the next visit" {

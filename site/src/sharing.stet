@@ -30,8 +30,12 @@ pub fn open_link() {
   }
 
   own = copy bench.chosen
+  was_unreadable = bench.is_design_unreadable
   if not bench.switch_to(shared) {
     toasts.show("That link wasn't opened, since there's no room to keep your design.", kind: :error)
+  } else if was_unreadable {
+    said = "This chime is from the link. Your saved design couldn't be read."
+    toasts.show(said, kind: :warning, duration: 0s)
   } else if bench.set_aside.has(own) {
     toasts.show("This chime is from the link. Yours is set aside.")
   }
