@@ -39,3 +39,18 @@ test "the pieces and their cuts are drawn to scale" {
   expect width(tab, "li:nth-child(2) .cut:first-child").contains(" 51.33%")
   expect width(tab, "li:nth-child(2) .kerf:last-child").contains(" 0.22%")
 }
+
+// A label that stays inside its own tube's part of the bar is whole, and can't touch another.
+fn is_any_label_too_wide(tab: BrowserTab) -> Bool { tab.overflows_horizontally(css(".cut")) }
+
+test "a piece that's far longer than its tubes has no clipped labels" {
+  (whole, left) = each((6000, "3,401"), (12_000, "9,401"))
+  tab = open_with(Design { stock: [whole], count: 8, size: 2 })
+  expect tab.texts(css(".sums span"))
+    == ["402 + 380 + 358 + 328 + 310 + 284 + 268 + 253 + 16 to the saw, {left} mm left"]
+  for (window, is_printing) in [(375, false), (1280, false), (720, true)] {
+    tab.resize(window, 800)
+    tab.set_printing(is_printing)
+    expect not is_any_label_too_wide(tab)
+  }
+}
