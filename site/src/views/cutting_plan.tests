@@ -54,3 +54,27 @@ test "a piece that's far longer than its tubes has no clipped labels" {
     expect not is_any_label_too_wide(tab)
   }
 }
+
+// Together these give cuts of every width from a few pixels up, with and without a sharp.
+test "at any width, each tube is to scale, and has a whole label if there's room or else none" {
+  set_time_limit(5m)
+  chosen = Design {
+    stock: each([3300], [7000], [12_000], [1000, 1000, 12_000]),
+    scale: :hijaz,
+    size: 2,
+    count: 8,
+  }
+
+  tab = open_with(chosen)
+  tubes = (chosen.grow() else panic("it fits")).tubes.sorted_by(tube => tube.piece)
+  for window in 320..=1920 by 100 {
+    tab.resize(window, 800)
+    expect not is_any_label_too_wide(tab)
+    pixels_per_mm = tab.bounding_box(css("#cutting ol")).width / F64(chosen.stock.max() else 0)
+    labels = tab.texts(css(".cut"))
+    for i, box in tab.bounding_boxes(css(".cut")) {
+      expect box.width.is_near(F64(tubes[i].length) * pixels_per_mm, 0.2)
+      expect labels[i] == pitch.name_of(tubes[i].note) or (labels[i] == "" and box.width < 36.0)
+    }
+  }
+}
