@@ -24,13 +24,22 @@ li { break-inside: avoid }
 .bar span { flex: none }
 
 .cut {
-  overflow: hidden;
+  container-type: inline-size;
   background: linear-gradient(var(--metal), var(--metal-shine) 30%, var(--metal) 70%, var(--metal-shade));
   color: #1d1712;
   font-size: 0.8rem;
   font-weight: 600;
   line-height: 1.75rem;
   text-align: center;
+}
+
+/* A name is left out where it wouldn't fit its tube. These widths allow for a wide font. */
+@container (width < 1.7em) {
+  .name { display: none }
+}
+
+@container (width < 2.35em) {
+  .name.sharp { display: none }
 }
 
 .kerf { z-index: 1; background: #1d1712; box-shadow: 0 0 0 0.75px #1d1712 }

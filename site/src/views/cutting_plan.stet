@@ -37,8 +37,9 @@ view Piece(cuts: Plan, piece: Int, tubes: List<HungTube>) {
     </p>
     <div class="bar" aria-hidden="true" style.width="{percent(whole, longest)}%">
       for hung in tubes {
+        name = pitch.name_of(hung.tube.note)
         <span class="cut" style.width="{percent(hung.tube.length, whole)}%">
-          {pitch.name_of(hung.tube.note)}
+          <span class="name" class.sharp={name.contains("♯")}>{name}</span>
         </span>
         <span class="kerf" style.width="{percent(cuts.pipe.kerf, whole)}%"></span>
       }
