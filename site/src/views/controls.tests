@@ -1,6 +1,7 @@
 import test_tabs { BrowserTab, css }
 import ../helpers { column, fanfare, open_with }
 import ../rules/design { Design }
+import ../rules/music { Mood }
 
 with test_tabs
 
@@ -61,4 +62,20 @@ test "a knob is let go when a touch is interrupted" {
   tab.cancel_touch()
   point(tab, 0.0, -30.0)
   expect tab.value("Size") == "30"
+}
+
+fn lengths_in(tab: BrowserTab, mood: Mood) -> List<Text> {
+  tab.type("Mood", "{Int(mood)}")
+  column(tab, "Length")
+}
+
+test "turning from one mood to another gives another chime" {
+  (chosen, first, second) = each(
+    (Design {}, Mood.solemn, Mood.radiant),
+    (Design { scale: :minor_pentatonic }, Mood.haunted, Mood.playful),
+    (Design { stock: [12_000], count: 8 }, Mood.serene, Mood.playful),
+  )
+
+  tab = open_with(chosen)
+  expect lengths_in(tab, first) != lengths_in(tab, second)
 }
