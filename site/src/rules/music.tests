@@ -64,9 +64,65 @@ test "a smaller set only drops a note from a larger one, and keeps the root" {
   }
 }
 
-test "with six tubes, every turn of the mood dial changes the notes" {
-  scale = each(Scale.all)
-  for i in 1..Mood.all.size {
-    expect intervals(scale, Mood.all[i - 1], 6) != intervals(scale, Mood.all[i], 6)
-  }
+test "with four tubes or more, each mood is a different chime, in every scale" {
+  (scale, count) = (each(Scale.all), each(4..=most_tubes))
+  sets = Mood.all.map(mood => listed(intervals(scale, mood, count)))
+  expect sets.filter(set => sets.count(other => other == set) > 1) == []
+}
+
+test "each mood's larger sets are true to its name" {
+  (scale, count) = (each(Scale.all), each(6..=most_tubes))
+  spans = Map.of(Mood.all, mood => (mood, Int(intervals(scale, mood, count)[count - 1])))
+  expect [Mood.solemn, :dreamy, :radiant].all(wide => (spans.get(wide) else 0) >= 18)
+  expect (spans.get(:serene) else 99) <= 17
+
+  // A run skips one note of its scale at most, and leaps skip more.
+  expect skipped(scale, :playful, count) <= 1 and skipped(scale, :haunted, count) >= 2
+}
+
+fn skipped(scale: Scale, mood: Mood, count: TubeCount) -> Int {
+  top = intervals(scale, mood, count)[count - 1]
+  List.filled_by(top + 1, step => Int(step)).count(step => scale.has(step)) - count
+}
+
+// What each mood's set of five has above its root, with its fourth and fifth tubes last.
+// Saved designs rely on these.
+fn small_sets(scale: Scale) -> List<Text> {
+  Mood.all.map(mood => {
+    var notes = List<Interval>()
+    for count in 3..=5 {
+      notes += intervals(scale, mood, count).filter(it => not notes.has(it))
+    }
+
+    listed(notes[1..])
+  })
+}
+
+test "sets of up to five tubes, and Serene with six, never change" {
+  expect small_sets(:major_pentatonic)
+    == ["7 12 2 9", "7 12 19 4", "2 7 14 9", "4 7 9 12", "12 14 7 19", "2 4 7 9", "4 7 12 16"]
+  expect small_sets(:minor_pentatonic)
+    == ["5 12 3 7", "7 12 19 5", "3 7 15 10", "5 7 10 12", "12 15 7 19", "3 5 7 10", "5 7 12 17"]
+  expect small_sets(:hirajoshi)
+    == ["7 12 2 8", "7 12 19 3", "3 7 14 8", "3 7 8 12", "12 14 7 19", "2 3 7 8", "3 7 12 15"]
+  expect small_sets(:hijaz)
+    == ["5 13 1 8", "7 12 19 5", "4 7 13 10", "4 7 10 12", "12 13 7 19", "1 4 5 7", "4 7 12 16"]
+  expect small_sets(:major)
+    == ["5 12 2 7", "7 12 19 5", "2 7 14 9", "4 7 9 12", "11 14 7 19", "2 4 5 7", "4 7 12 16"]
+  expect small_sets(:minor)
+    == ["5 12 2 8", "7 12 19 5", "3 7 14 10", "5 7 10 12", "12 14 7 19", "2 5 7 8", "5 7 12 17"]
+  expect small_sets(:lydian)
+    == ["6 12 2 7", "7 12 19 4", "2 7 14 9", "4 7 9 12", "11 14 7 18", "2 4 6 7", "4 7 12 16"]
+  expect small_sets(:whole_tone)
+    == ["6 12 2 8", "6 12 18 4", "2 6 14 10", "4 8 10 12", "12 14 8 18", "2 4 6 8", "4 8 12 16"]
+  expect Scale.all.map(scale => listed(intervals(scale, :serene, 6))) == [
+    "0 4 7 9 12 14",
+    "0 5 7 10 12 15",
+    "0 3 7 8 12 14",
+    "0 4 7 10 12 13",
+    "0 4 7 9 12 14",
+    "0 5 7 10 12 14",
+    "0 4 7 9 12 14",
+    "0 4 8 10 12 14",
+  ]
 }
