@@ -23,13 +23,19 @@ pub table Scale    | label: Str         | steps: List<Int> {
 
 // A mood's wishes are the intervals that it would like, with those that matter most first.
 pub table Mood | label: Str | hint: Str        | is_dark: Bool | wishes: [Int; 8] {
-  haunted      | "Haunted"  | "uneasy leaps"   | true          | [0, 6, 13, 1, 8, 11, 18, 15]
-  solemn       | "Solemn"   | "wide and bare"  | true          | [0, 7, 12, 19, 5, 17, 24, 10]
+  haunted      | "Haunted"  | "uneasy leaps"   | true          | [0, 6, 13, 1, 8, 18, 23, 11]
+  solemn       | "Solemn"   | "wide and bare"  | true          | [0, 7, 12, 19, 5, 24, 10, 17]
   wistful      | "Wistful"  | "a long sigh"    | true          | [0, 3, 7, 14, 10, 15, 12, 19]
   serene       | "Serene"   | "close and calm" | false         | [0, 7, 4, 9, 12, 14, 2, 16]
   dreamy       | "Dreamy"   | "drifting high"  | false         | [0, 11, 14, 7, 18, 21, 4, 16]
   playful      | "Playful"  | "a quick run"    | false         | [0, 2, 4, 5, 7, 9, 11, 12]
   radiant      | "Radiant"  | "a wide fanfare" | false         | [0, 4, 7, 12, 16, 19, 24, 21]
+}
+
+// A plain run of seven or eight notes up a five-note scale would be Serene's set, so there Playful
+// skips a note near the top.
+fn Mood.wishes_in(self, scale: Scale) -> [Int; 8] {
+  if self == :playful and scale.steps.size == 5 { [0, 2, 4, 5, 7, 9, 16, 19] } else { @wishes }
 }
 
 pub Scale is Json
@@ -63,7 +69,7 @@ pub fn intervals(scale: Scale, mood: Mood, count: TubeCount) -> List<Interval> {
   claim every i in 1..result.size { result[i - 1] < result[i] }
 
   var chosen = List<Interval>()
-  for wish in mood.wishes[..count] {
+  for wish in mood.wishes_in(scale)[..count] {
     next = nearest_free(scale, chosen, wish, mood.is_dark)
     chosen.insert(chosen.find_where(other => other > next) else chosen.size, next)
   }

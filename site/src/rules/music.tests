@@ -30,10 +30,10 @@ fn kept_and_dropped(mood: Mood, scale: Scale) -> Text {
   "{listed(intervals(scale, mood, fewest_tubes))} / {listed(dropped)}"
 }
 
-// Each scale here has all that its mood wishes for, except that Hijaz lacks 6, 11, 18 and 15.
+// Each scale here has all that its mood wishes for, except that Hijaz lacks 6, 18, 23 and 11.
 test kept_and_dropped {
-  :haunted, :hijaz => "0 5 13 / 16 17 10 8 1"
-  :solemn, :minor  => "0 7 12 / 10 24 17 5 19"
+  :haunted, :hijaz => "0 5 13 / 10 22 17 8 1"
+  :solemn, :minor  => "0 7 12 / 17 10 24 5 19"
   :wistful, :minor => "0 3 7 / 19 12 15 10 14"
   :serene, :major  => "0 4 7 / 16 2 14 12 9"
   :dreamy, :lydian => "0 11 14 / 16 4 21 18 7"
