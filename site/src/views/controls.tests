@@ -79,3 +79,12 @@ test "turning from one mood to another gives another chime" {
   tab = open_with(chosen)
   expect lengths_in(tab, first) != lengths_in(tab, second)
 }
+
+// The large figure and the small line.
+fn size_dial(tab: BrowserTab) -> List<Text> { tab.texts(css("#size-dial :is(strong, small)")) }
+
+test "the Size dial of a set that's moved reads its longest tube, and says what she dialed" {
+  tab = open_with(Design { stock: [1500] })
+  expect column(tab, "Length") == ["301 mm", "268 mm", "246 mm", "232 mm", "213 mm", "201 mm"]
+  expect size_dial(tab) == ["301 mm", "you dialed 657 mm"]
+}
