@@ -88,3 +88,18 @@ test "the Size dial of a set that's moved reads its longest tube, and says what 
   expect column(tab, "Length") == ["301 mm", "268 mm", "246 mm", "232 mm", "213 mm", "201 mm"]
   expect size_dial(tab) == ["301 mm", "you dialed 657 mm"]
 }
+
+fn longest_tube(chosen: Design) -> Text? {
+  mm(try (try chosen.grow()).tubes.map(tube => tube.length).max())
+}
+
+test "the Size dial reads the plan's longest tube, or with no plan the one that she dialed" {
+  set_time_limit(120s)
+  chosen = Design { stock: each([], [800], [1500], [3900]), size: each(0, 19, 36) }
+  dialed = longest_tube(Design { ..chosen, stock: [12_000] }) else panic("that's plenty of pipe")
+  tab = open_with(chosen)
+  [large, small] = size_dial(tab) else panic("a dial has two lines")
+  expect large == (longest_tube(chosen) else dialed)
+  expect if large == dialed { small.starts_with("down to") } else { small == "you dialed {dialed}" }
+  expect tab.attribute("Size", "aria-valuetext") == "{large}, {small}"
+}
