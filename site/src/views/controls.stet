@@ -51,7 +51,7 @@ view SizeDial() {
   detail = if root == bench.wish.root {
     "down to {pitch.name_of(root)}"
   } else {
-    "shrunk to {mm(bench.pipe.length_of(root))}"
+    "you dialed {mm(bench.pipe.length_of(bench.wish.root))}"
   }
 
   <Dial
@@ -59,7 +59,7 @@ view SizeDial() {
     label="Size"
     setting={bench.chosen.size}
     last={largest_size}
-    reading={mm(bench.pipe.length_of(bench.wish.root))}
+    reading={mm(bench.pipe.length_of(root))}
     detail={detail}
     on.turn={bench.change(it => it.size = value)}
   />

@@ -13,7 +13,7 @@ test "a set that's a millimeter too long moves up, and the missing piece brings 
   enter(tab, "Length of piece A", "1073")
   expect verdict(tab) == "Moved up 1 semitone, from A4 to A♯4, so that all 4 tubes fit your pipe."
   expect column(tab, "Length") == ["550 mm", "490 mm", "449 mm", "389 mm"]
-  expect tab.is_visible("shrunk to 550 mm")
+  expect tab.texts(css("#size-dial :is(strong, small)")) == ["550 mm", "you dialed 566 mm"]
   expect tab.is_visible("One more piece of 402 mm would give the set that you dialed.")
   tab.click("Add it")
   expect column(tab, "Length") == ["566 mm", "504 mm", "462 mm", "400 mm"]
