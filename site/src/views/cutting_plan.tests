@@ -1,5 +1,5 @@
 import test_tabs { BrowserTab, css }
-import ../helpers { enter, fanfare, open_with }
+import ../helpers { column, enter, fanfare, open_with }
 import ../rules/design { Design }
 
 with test_tabs
@@ -77,4 +77,17 @@ test "at any width, each tube is to scale, and has a whole label if there's room
       expect labels[i] == pitch.name_of(tubes[i].note) or (labels[i] == "" and box.width < 36.0)
     }
   }
+}
+
+test "a piece that's exactly a tube's length is still charged a cut" {
+  tab = open_with(Design { stock: [657, 585, 537], count: 3 })
+  expect column(tab, "Tube") == ["1 · F♯4", "2 · A♯4", "3 · C♯5"]
+  expect column(tab, "Length") == ["638 mm", "569 mm", "521 mm"]
+  for (piece, whole) in [("A", 659), ("B", 587), ("C", 539)] {
+    enter(tab, "Length of piece {piece}", "{whole}")
+  }
+
+  expect column(tab, "Tube") == ["1 · F4", "2 · A4", "3 · C5"]
+  expect tab.texts(css(".sums span"))
+    == ["657", "585", "537"].map(length => "{length} + 2 to the saw, 0 mm left")
 }
