@@ -63,6 +63,7 @@ pub WebAudio is Speaker {
 
   fn blow(self, wind: F64) {
     mixer = open_mixer() else return
+    if not mixer.is_running() { return }
     now = mixer.context.current_time
     mixer.wind.gain.set_target_at_time(wind_volume * wind, now, 0.2)
     mixer.wind_tone.frequency.set_target_at_time(200.0 + 700.0 * wind, now, 0.2)
