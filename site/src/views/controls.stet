@@ -67,7 +67,14 @@ view SizeDial() {
 
 view TubesDial() {
   count = bench.chosen.count
-  kept = bench.grown?.tubes.size else 0
+  kept = bench.grown?.tubes.size else count
+  detail = if bench.grown is none {
+    "no set fits"
+  } else if kept < count {
+    "you dialed {count}"
+  } else {
+    "all fit"
+  }
 
   <Dial
     id="count"
@@ -75,10 +82,8 @@ view TubesDial() {
     setting={count}
     first={fewest_tubes}
     last={most_tubes}
-    reading="{count}"
-    detail={
-      if kept == count { "all fit" } else if kept == 0 { "no set fits" } else { "only {kept} fit" }
-    }
+    reading="{kept}"
+    detail={detail}
     on.turn={bench.change(it => it.count = value)}
   />
 }

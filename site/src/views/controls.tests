@@ -103,3 +103,13 @@ test "the Size dial reads the plan's longest tube, or with no plan the one that 
   expect if large == dialed { small.starts_with("down to") } else { small == "you dialed {dialed}" }
   expect tab.attribute("Size", "aria-valuetext") == "{large}, {small}"
 }
+
+fn tubes_dial(tab: BrowserTab) -> List<Text> { tab.texts(css("#count-dial :is(strong, small)")) }
+
+test "the Tubes dial of a set that lost notes reads the plan's count, and says what she dialed" {
+  tab = open_with(Design { stock: [900] })
+  expect column(tab, "Tube") == ["1 · D7", "2 · F♯7", "3 · A7", "4 · B7"]
+  expect tubes_dial(tab) == ["4", "you dialed 6"] and tab.value("Tubes") == "6"
+  tab.click("Remove piece A")
+  expect tubes_dial(tab) == ["6", "no set fits"]
+}

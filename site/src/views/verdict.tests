@@ -25,7 +25,7 @@ test "a note is dropped when moving up isn't enough" {
   expect verdict(tab)
     == "4 tubes won't fit even at the top of the range, so 1 note is dropped. "
       + "The rest are moved up 19 semitones, from A4 to E6."
-  expect tab.is_visible("only 3 fit")
+  expect tab.texts(css("#count-dial :is(strong, small)")) == ["3", "you dialed 4"]
 }
 
 test "with no pipe there's no plan, and the page says how much to buy" {
