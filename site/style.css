@@ -48,6 +48,7 @@ main { display: grid; grid-template-columns: minmax(0, 1fr) min(56%, 54rem) }
 /* A phone has no room for the table's last column, the tuning. */
 @container (width < 30rem) {
   .tubes :is(th, td) { padding-inline: 0.2rem; font-size: 0.8rem }
+  .tubes td:not(:first-child) { white-space: normal }
   .tubes :is(th, td):last-child { display: none }
 }
 

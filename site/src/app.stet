@@ -81,5 +81,8 @@ view Recipe() {
     "{chosen.mood.label}, {chosen.scale.label}. {chosen.metal.label} pipe, {chosen.diameter} mm "
     "across, of which {chosen.test_length} mm rings at {chosen.test_hertz} Hz. "
     "Each cut loses {chosen.kerf} mm."
+    if chosen.allowance > 0 {
+      " Each tube is cut long by {chosen.allowance} mm, to be trimmed."
+    }
   </p>
 }

@@ -65,7 +65,7 @@ test "a double click on any button saves just what one click does" {
 }
 
 test "the largest chime fits a phone" {
-  tab = open_with(Design { stock: [12_000, 50], size: 36, count: 8 })
+  tab = open_with(Design { stock: [12_000, 50], size: 36, count: 8, allowance: each(0, 20) })
   tab.resize(340, 700)
   expect not tab.overflows_horizontally(css("html"))
   tab.resize(375, 700)

@@ -3,7 +3,7 @@ import json { Json }
 import ./hanging { Diameter }
 import ./music { Mood, Scale, TubeCount }
 import ./pitch { TestHertz, TestLength, TestPiece }
-import ./plan { Kerf, Pipe, Plan, Root, Wish }
+import ./plan { Allowance, Kerf, Pipe, Plan, Root, Wish }
 import ./tone { Metal }
 
 pub const most_pieces = 12
@@ -27,6 +27,7 @@ pub data Design {
   test_length: TestLength = 400,
   test_hertz: TestHertz = 942.00,
   kerf: Kerf = 2,
+  allowance: Allowance = 0,
   diameter: Diameter = 25,
   metal: Metal = :aluminum,
   scale: Scale = :major_pentatonic,
@@ -44,7 +45,8 @@ pub fn Design.grow(self) -> Plan? {
   // She never needs a piece that she hasn't got, or runs out of one before its last cut.
   claim every tube in tubes { tube.length > 0 and 0 <= tube.piece < @stock.size }
   claim every piece, whole in @stock {
-    tubes.sum(tube => if tube.piece == piece { tube.length + @kerf } else { 0 }) <= whole
+    tubes.sum(tube => if tube.piece == piece { tube.length + @allowance + @kerf } else { 0 })
+      <= whole
   }
 
   // Pitch times length squared is what she measured, to within a thousandth of a hertz.
@@ -80,13 +82,13 @@ pub fn Design.grow(self) -> Plan? {
 }
 
 pub fn Design.pipe(self) -> Pipe {
-  claim result.kerf == @kerf
+  claim result.kerf == @kerf and result.allowance == @allowance
   claim result.test_piece.length == @test_length and result.test_piece.hertz == @test_hertz
   claim result.stock.size == @stock.size
   claim every piece, whole in @stock { result.stock[piece] == whole }
 
   test_piece = TestPiece { length: @test_length, hertz: @test_hertz }
-  Pipe { test_piece, stock: @stock.map(length => Size(length)), kerf: @kerf }
+  Pipe { test_piece, stock: @stock.map(length => Size(length)), kerf: @kerf, allowance: @allowance }
 }
 
 pub fn Design.wish(self) -> Wish {

@@ -32,7 +32,9 @@ fn model_length(design: Design, note: Int) -> Int {
 // Tries each piece with every group of the tubes that are left. A group is a set of bits.
 fn model_can_cut(design: Design, lengths: [Int]) -> Bool {
   var needs: List<Int> = [0]
-  for length in lengths { needs += needs.map(need => need + length + design.kerf) }
+  for length in lengths {
+    needs += needs.map(need => need + length + design.allowance + design.kerf)
+  }
 
   var is_cut = List.filled_by(needs.size, group => group == 0)
   for whole in design.stock {
@@ -85,6 +87,7 @@ test "a box of scraps grows what the model does, whether the set fits, moves or 
       test_length: 50 + rng.below(450),
       test_hertz: pitch.Hundredths.units(30_000 + rng.below(120_000)),
       kerf: rng.below(21),
+      allowance: turn % 21,
       scale: Scale.all[rng.below(Scale.all.size)],
       mood: Mood.all[rng.below(Mood.all.size)],
       // Only a chime that's already small can lose a note without moving.

@@ -9,15 +9,17 @@ pub const shortest_tube = 80
 
 pub type Root = Int where 0 <= it <= highest_note
 pub type Kerf = Int where 0 <= it <= 20
+pub type Allowance = Int where 0 <= it <= 20
 
-// All lengths are in millimeters. The kerf is what the saw takes at each cut.
-pub data Pipe { test_piece: TestPiece, stock: List<Size>, kerf: Kerf }
+// All lengths are in millimeters. The kerf is what the saw takes at each cut, and the allowance is
+// how much too long each tube is sawn, to be trimmed.
+pub data Pipe { test_piece: TestPiece, stock: List<Size>, kerf: Kerf, allowance: Allowance = 0 }
 
 // What the dials ask for. The root is the lowest note.
 pub data Wish { scale: Scale, mood: Mood, root: Root, count: TubeCount }
 
-// `piece` is a position in the stock. `pitch` is a little off the note, since the length is
-// rounded.
+// `piece` is a position in the stock. `length` is the finished length, and `pitch` is a little off
+// the note, since that's rounded.
 pub data Tube { note: Note, length: Int, pitch: Millihertz, piece: Int }
 
 pub type Plan { pub readonly pipe: Pipe, pub readonly root: Root, pub readonly tubes: List<Tube> }
@@ -27,7 +29,11 @@ pub type Plan { pub readonly pipe: Pipe, pub readonly root: Root, pub readonly t
     tube.length >= shortest_tube and 0 <= tube.piece < @pipe.stock.size
   }
   claim every piece, whole in @pipe.stock {
-    @tubes.sum(tube => if tube.piece == piece { tube.length + @pipe.kerf } else { 0 }) <= whole
+    @tubes.sum(tube => if tube.piece == piece {
+      tube.length + @pipe.allowance + @pipe.kerf
+    } else {
+      0
+    }) <= whole
   }
   // A tube's pitch comes from its rounded length.
   claim every tube in @tubes { tube.pitch == @pipe.test_piece.pitch_at(tube.length) }
@@ -36,9 +42,14 @@ pub fn Plan.offcut(self, piece: Int) -> Int {
   require 0 <= piece < @pipe.stock.size
   spec cuts = @tubes.filter(tube => tube.piece == piece)
   claim result >= 0
-  claim cuts.sum(tube => tube.length + @pipe.kerf) + result == @pipe.stock[piece]
+  claim cuts.sum(tube => tube.length + @pipe.allowance + @pipe.kerf) + result == @pipe.stock[piece]
 
-  used = @tubes.sum(tube => if tube.piece == piece { tube.length + @pipe.kerf } else { 0 })
+  used = @tubes.sum(tube => if tube.piece == piece {
+    tube.length + @pipe.allowance + @pipe.kerf
+  } else {
+    0
+  })
+
   @pipe.stock[piece] - used
 }
 
@@ -115,7 +126,7 @@ fn Pipe.cut(self, root: Root, intervals: [Interval]) -> Plan? {
 
     // The tubes take from each piece just what the packing does.
     invariant every piece in 0..@stock.size {
-      tubes.sum(tube => if tube.piece == piece { tube.length + @kerf } else { 0 })
+      tubes.sum(tube => if tube.piece == piece { tube.length + @allowance + @kerf } else { 0 })
         == packing.taken_from(cuts[..i], piece)
     }
 
@@ -144,7 +155,7 @@ pub fn Pipe.can_sound(self, root: Root, intervals: [Interval]) -> Bool {
 // Each tube is charged one cut, even if it ends where its piece does.
 pub fn Pipe.needs(self, root: Root, intervals: [Interval]) -> List<Size> {
   claim result.size == intervals.size
-  claim every i, need in result { need - @length_of(root + intervals[i]) == @kerf }
+  claim every i, need in result { need - @length_of(root + intervals[i]) == @allowance + @kerf }
 
-  intervals.map(step => @length_of(root + step) + @kerf)
+  intervals.map(step => @length_of(root + step) + @allowance + @kerf)
 }

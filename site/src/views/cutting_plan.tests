@@ -91,3 +91,22 @@ test "a piece that's exactly a tube's length is still charged a cut" {
   expect tab.texts(css(".sums span"))
     == ["657", "585", "537"].map(length => "{length} + 2 to the saw, 0 mm left")
 }
+
+test "a tube that's cut long takes that much more pipe, and the plan gives both lengths" {
+  tab = open_with(Design { stock: [3201] })
+  expect tab.texts(css(".sums span"))
+    == ["657 + 585 + 537 + 507 + 465 + 438 + 12 to the saw, 0 mm left"]
+  expect not tab.is_visible("Saw at")
+  enter(tab, "Cut long by", "6")
+  expect ["Tube", "Saw at", "Length"].map(it => column(tab, it)[0])
+    == ["1 · F♯4", "644 mm", "638 mm"]
+  expect tab.is_visible("One more piece of 446 mm would give the set that you dialed.")
+  enter(tab, "Length of piece A", "3237")
+  expect tab.texts(css(".sums span"))
+    == ["663 + 591 + 543 + 513 + 471 + 444 + 12 to the saw, 0 mm left"]
+  expect width(tab, ".cut:first-child").contains(" 20.48%")
+
+  // It's heard and hung at its finished length.
+  expect ["Tube", "Saw at", "Length", "Hole", "Pitch"].map(it => column(tab, it)[0])
+    == ["1 · F4", "663 mm", "657 mm", "147 mm", "349.2 Hz"]
+}

@@ -7,7 +7,7 @@ import ../rules/design { PieceLength, most_pieces }
 import ../rules/entry
 import ../rules/hanging { Diameter }
 import ../rules/pitch { TestHertz, TestLength }
-import ../rules/plan { Kerf }
+import ../rules/plan { Allowance, Kerf }
 import ../rules/tone { Metal }
 import ./words
 
@@ -29,6 +29,11 @@ pub view PipeForm() {
         on.enter={set_diameter(value)}
       />
       <Measure label="Saw loss per cut" shown="{bench.chosen.kerf}" on.enter={set_kerf(value)}/>
+      <Measure
+        label="Cut long by"
+        shown="{bench.chosen.allowance}"
+        on.enter={set_allowance(value)}
+      />
     </div>
   </section>
 }
@@ -168,6 +173,14 @@ fn set_kerf(typed: Str) {
     bench.change(it => it.kerf = kerf)
   } else {
     advise("The saw loss is in whole millimeters, from 0 to 20. Round it up.")
+  }
+}
+
+fn set_allowance(typed: Str) {
+  if entry.whole(typed) is some(number) and Allowance.of(number) is some(allowance) {
+    bench.change(it => it.allowance = allowance)
+  } else {
+    advise("Cut long by is in whole millimeters, from 0 to 20.")
   }
 }
 

@@ -69,6 +69,7 @@ test "each field saves both ends of its range as they're typed, and turns down w
     ("Test pitch", "test_hertz", ["20.00", "10000.00"], ["19.99", "10000.01"], "20 to 10,000"),
     ("Outside diameter", "diameter", ["5", "100"], ["4", "101"], "5 to 100"),
     ("Saw loss per cut", "kerf", ["0", "20"], ["-1", "21"], "0 to 20"),
+    ("Cut long by", "allowance", ["0", "20"], ["-1", "21"], "0 to 20"),
   )
 
   tab = open_with(fanfare)

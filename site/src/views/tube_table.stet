@@ -9,6 +9,7 @@ pub data Row {
   number: Int,
   note: Text,
   piece: Text,
+  sawn: Text,
   length: Text,
   hole: Text,
   cord: Text,
@@ -18,12 +19,13 @@ pub data Row {
 
 pub Row is fields.Fields
 
-fn row_for(hung: HungTube) -> Row {
+fn row_for(hung: HungTube, allowance: Int) -> Row {
   tube = hung.tube
   Row {
     number: hung.number,
     note: pitch.name_of(tube.note),
     piece: words.piece_name(tube.piece),
+    sawn: words.mm(tube.length + allowance),
     length: words.mm(tube.length),
     hole: words.mm(hung.hole),
     cord: words.mm(hung.cord()),
@@ -32,17 +34,19 @@ fn row_for(hung: HungTube) -> Row {
   }
 }
 
-pub view TubeTable(chime: Hanging) {
+pub view TubeTable(chime: Hanging, allowance: Int) {
   live columns = [
     data_table.column("note", "Tube", sortable: false),
     data_table.column("piece", "From", sortable: false),
+    data_table.column("sawn", "Saw at", sortable: false, numeric: true),
     data_table.column("length", "Length", sortable: false, numeric: true),
     data_table.column("hole", "Hole", sortable: false, numeric: true),
     data_table.column("cord", "Cord", sortable: false, numeric: true),
     data_table.column("hertz", "Pitch", sortable: false, numeric: true),
     data_table.column("tuning", "Tuning", sortable: false, numeric: true),
-  ]
-  live table = data_table.table(chime.tubes.map(row_for), row => "{row.number}", @columns)
+  ].filter(column => column.field != "sawn" or allowance > 0)
+  live rows = chime.tubes.map(hung => row_for(hung, allowance))
+  live table = data_table.table(@rows, row => "{row.number}", @columns)
 
   <data_table.Table table={@table} label="Tubes to cut" class="tubes" cards={false}>
     view cell(row, field) {
