@@ -35,7 +35,7 @@ pub fn pack(lengths: [Size], stock: [Size]) -> List<Cut>? {
     var left: List<Size> = stock
     left[piece] = whole - length
     prove every cuts: List<Cut> {
-      if is_packing(cuts, lengths, stock) and cuts[0].piece == piece {
+      if is_packing(cuts, lengths, stock) and (cuts[0].piece == piece or length == 0) {
         can_pack(lengths[1..], left)
       }
     } by {
@@ -43,6 +43,9 @@ pub fn pack(lengths: [Size], stock: [Size]) -> List<Cut>? {
     }
 
     if pack(lengths[1..], left) is some(rest) { return [Cut { length, piece }] + rest }
+
+    // A cut of nothing leaves the same stock whichever piece it's from.
+    if length == 0 { break }
   }
 
   none

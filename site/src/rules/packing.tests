@@ -16,7 +16,7 @@ test "it goes back on a first choice that leaves no room" {
   expect pieces([500, 400, 300], [700, 500]) == some([1, 0, 0])
 }
 
-type Short = Int where 1 <= it <= 9
+type Short = Int where 0 <= it <= 9
 
 test "it packs just what trying every choice of pieces does" (a: [Short; 4], b: [Short; 3]) {
   lengths: List<Size> = a.map(length => Size(length))
@@ -29,4 +29,9 @@ test "it packs just what trying every choice of pieces does" (a: [Short; 4], b: 
   }
 
   expect (pack(lengths, stock) is not none) == is_possible
+}
+
+// If each cut of nothing were tried in every piece, this would take 12 to the power of 20 steps.
+test "cuts of nothing don't slow the search" {
+  expect pieces(List.filled(20, Size(0)) + [600], List.filled(12, Size(500))) is none
 }
