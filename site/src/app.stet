@@ -45,8 +45,8 @@ view Page() {
       if not bench.set_aside.is_empty() { <Shelf/> }
       <Controls/>
       <PipeForm/>
-      if bench.grown is some(cuts) and bench.chime is some(chime) {
-        <CuttingPlan cuts={cuts} chime={chime}/>
+      if bench.work is some(work) and bench.chime is some(chime) {
+        <CuttingPlan work={work} chime={chime}/>
         <HangingPlan chime={chime}/>
       }
     </div>

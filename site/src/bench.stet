@@ -2,6 +2,7 @@
 import storage
 import ./rules/design { Design, PieceLength, most_pieces }
 import ./rules/hanging { hang }
+import ./rules/progress { Progress }
 import ./rules/saving
 
 live saved = storage.slot("design", Design {}, from_text: saving.read_design)
@@ -19,7 +20,8 @@ pub live chosen = @saved.value
 pub live pipe = @chosen.pipe()
 pub live wish = @chosen.wish()
 pub live grown = @chosen.grow()
-pub live chime = @grown.map(it => hang(it, @chosen.diameter))
+pub live work = @grown.map(it => Progress(it))
+pub live chime = @work.map(it => hang(it, @chosen.diameter))
 
 pub fn change(make_change: pure fn(edit Design)) { @saved.change(make_change) }
 

@@ -1,6 +1,6 @@
 // Arranges a plan's tubes in a ring around the striker. Sizes are whole millimeters, and each drop
 // is measured down from the underside of the top disc.
-import ./plan { Plan, Tube }
+import ./progress { Progress, Tube }
 import ./vector { Vector }
 
 // The longest tube hangs this far below the disc, and the sail this far below that tube.
@@ -9,8 +9,8 @@ const sail_clearance = 70
 
 pub type Diameter = Int where 5 <= it <= 100
 
-// Tubes are numbered from 1, longest first, and seats from 0, clockwise as seen from above. `top`
-// is the drop to the tube's upper end, and `hole` is measured from that end.
+// Tubes are numbered from 1, lowest note first, and seats from 0, clockwise as seen from above.
+// `top` is the drop to the tube's upper end, and `hole` is measured from that end.
 pub data HungTube { key number: Int, tube: Tube, seat: Int, top: Int, hole: Int }
 
 // The ring is the circle through the tubes' centers. `swing` is the gap from striker to tube.
@@ -39,8 +39,8 @@ pub fn Hanging.place_of(self, hung: HungTube) -> Vector {
 
 // The tubes' middles are level. The striker is a little lower, since a tube that's struck dead
 // center loses its first overtone.
-pub fn hang(plan: Plan, diameter: Diameter) -> Hanging {
-  claim result.tubes.map(hung => hung.tube) == plan.tubes
+pub fn hang(work: Progress, diameter: Diameter) -> Hanging {
+  claim result.tubes.map(hung => hung.tube) == work.tubes
   claim every i, hung in result.tubes { hung.number == i + 1 }
 
   // Each hole is within half a millimeter of 22.4% of its tube.
@@ -60,13 +60,13 @@ pub fn hang(plan: Plan, diameter: Diameter) -> Hanging {
         < result.sail_drop
   }
 
-  lengths = plan.tubes.map(tube => tube.length)
+  lengths = work.tubes.map(tube => tube.length)
   longest = lengths.max() else panic("a plan has tubes")
   shortest = lengths.min() else panic("a plan has tubes")
   middle = headroom + longest / 2
   seats = balanced_seats(lengths)
   var tubes = List<HungTube>()
-  for i, tube in plan.tubes {
+  for i, tube in work.tubes {
     top = middle - tube.length / 2
     tubes.push(HungTube { number: i + 1, tube, seat: seats[i], top, hole: node_of(tube.length) })
   }

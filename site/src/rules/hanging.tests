@@ -1,11 +1,12 @@
 import ./design
 import ./music
 import ./pitch { TestPiece }
+import ./plan
 
 fn fanfare() -> Hanging {
   pipe = plan.Pipe { test_piece: TestPiece { length: 400, hertz: 880.00 }, stock: [2000], kerf: 2 }
   wish = plan.Wish { scale: :major, mood: :radiant, root: 69, count: 4 }
-  hang(plan.grow(pipe, wish) else panic("it fits"), 20)
+  hang(Progress(plan.grow(pipe, wish) else panic("it fits")), 20)
 }
 
 test "tubes of 566, 504, 462 and 400 mm hang from their nodes, with their middles level" {
@@ -30,7 +31,7 @@ test "every tube gets a seat of its own" (lengths: [u8; 5]) {
 }
 
 test "any design's plan can be hung, with a tube in every seat" (chosen: design.Design) {
-  chime = hang(chosen.grow() else return, chosen.diameter)
+  chime = hang(Progress(chosen.grow() else return), chosen.diameter)
   seats = chime.tubes.map(hung => hung.seat)
   expect seats.sorted() == List.filled_by(seats.size, seat => Int(seat))
 }
@@ -57,7 +58,7 @@ fn least_off_center(seated: [Int], waiting: [Int]) -> F64 {
 
 test "a chime of any size fills every seat, and no other order would balance it better" {
   chosen = design.Design { stock: [12_000], mood: each(music.Mood.all), count: each(3..=8) }
-  chime = hang(chosen.grow() else panic("it fits"), 25)
+  chime = hang(Progress(chosen.grow() else panic("it fits")), 25)
   around = chime.tubes.sorted_by(hung => hung.seat)
   expect around.map(hung => hung.seat) == List.filled_by(chosen.count, seat => Int(seat))
   lengths = around.map(hung => hung.tube.length)

@@ -38,21 +38,6 @@ pub type Plan { pub readonly pipe: Pipe, pub readonly root: Root, pub readonly t
   // A tube's pitch comes from its rounded length.
   claim every tube in @tubes { tube.pitch == @pipe.test_piece.pitch_at(tube.length) }
 
-pub fn Plan.offcut(self, piece: Int) -> Int {
-  require 0 <= piece < @pipe.stock.size
-  spec cuts = @tubes.filter(tube => tube.piece == piece)
-  claim result >= 0
-  claim cuts.sum(tube => tube.length + @pipe.allowance + @pipe.kerf) + result == @pipe.stock[piece]
-
-  used = @tubes.sum(tube => if tube.piece == piece {
-    tube.length + @pipe.allowance + @pipe.kerf
-  } else {
-    0
-  })
-
-  @pipe.stock[piece] - used
-}
-
 // Whether there's any way at all to cut the set that has this many tubes and this root.
 pub spec fn fits(pipe: Pipe, wish: Wish, count: TubeCount, root: Root) -> Bool {
   pipe.can_cut(root, music.intervals(wish.scale, wish.mood, count))

@@ -1,3 +1,5 @@
+import ./progress { Progress }
+
 // With this test piece, A4 is 566 mm, C♯5 is 504, E5 is 462 and A5 is 400.
 const test_piece = TestPiece { length: 400, hertz: 880.00 }
 const fanfare = Wish { scale: :major, mood: :radiant, root: 69, count: 4 }
@@ -11,7 +13,7 @@ fn lengths(plan: Plan) -> List<Int> { plan.tubes.map(tube => tube.length) }
 test "a set that fits to the millimeter is cut as it was dialed" {
   plan = grown([1940])
   expect lengths(plan) == [566, 504, 462, 400]
-  expect (plan.root, plan.offcut(0)) == (69, 0)
+  expect (plan.root, Progress(plan).offcut(0)) == (69, 0)
 }
 
 test "pitches come from the rounded lengths, and not from the notes" {

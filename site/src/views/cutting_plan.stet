@@ -1,23 +1,17 @@
 // Draws each piece of stock to scale, with the tubes that are cut from it.
-import ../rules/hanging { Hanging, HungTube }
+import ../rules/hanging { Hanging }
 import ../rules/pitch
-import ../rules/plan { Pipe, Plan }
+import ../rules/progress { Progress }
 import ./tube_table { TubeTable }
 import ./words { mm }
 
-pub view CuttingPlan(cuts: Plan, chime: Hanging) {
+pub view CuttingPlan(work: Progress, chime: Hanging) {
   <section id="cutting">
     <h2>"Cutting plan"</h2>
     <ol>
-      for piece in 0..cuts.pipe.stock.size {
-        <Piece
-          cuts={cuts}
-          piece={piece}
-          tubes={chime.tubes.filter(hung => hung.tube.piece == piece)}
-        />
-      }
+      for at in 0..work.pieces.size { <Piece work={work} at={at}/> }
     </ol>
-    <TubeTable chime={chime} allowance={cuts.pipe.allowance}/>
+    <TubeTable chime={chime} work={work}/>
     <p class="muted">
       "Measure each tube from the last cut, and saw on the far side of the line. The hole is "
       "measured from the tube's top, and the cord from the disc's underside to the hole. "
@@ -26,31 +20,33 @@ pub view CuttingPlan(cuts: Plan, chime: Hanging) {
   </section>
 }
 
-view Piece(cuts: Plan, piece: Int, tubes: List<HungTube>) {
-  whole = cuts.pipe.stock.get(piece) else return
-  longest = cuts.pipe.stock.max() else return
+view Piece(work: Progress, at: Int) {
+  piece = work.pieces.get(at) else return
+  longest = work.pieces.map(it => it.whole).max() else return
+  kerf = work.plan.pipe.kerf
+  planned = work.tubes.filter(tube => tube.stage == :planned(at))
 
   <li>
     <p class="sums">
-      <b>"{words.piece_name(piece)} · {mm(whole)}"</b>
-      <span>{sum_for(tubes, cuts.pipe, cuts.offcut(piece))}</span>
+      <b>"{words.piece_name(at)} · {mm(piece.whole)}"</b>
+      <span>{sum_for(planned.map(tube => work.saw_length(tube)), kerf, work.offcut(at))}</span>
     </p>
-    <div class="bar" aria-hidden="true" style.width="{percent(whole, longest)}%">
-      for hung in tubes {
-        name = pitch.name_of(hung.tube.note)
-        <span class="cut" style.width="{percent(hung.tube.length + cuts.pipe.allowance, whole)}%">
+    <div class="bar" aria-hidden="true" style.width="{percent(piece.whole, longest)}%">
+      for tube in planned key tube.note {
+        name = pitch.name_of(tube.note)
+        <span class="cut" style.width="{percent(work.saw_length(tube), piece.whole)}%">
           <span class="name" class.sharp={name.contains("♯")}>{name}</span>
         </span>
-        <span class="kerf" style.width="{percent(cuts.pipe.kerf, whole)}%"></span>
+        <span class="kerf" style.width="{percent(kerf, piece.whole)}%"></span>
       }
     </div>
   </li>
 }
 
-fn sum_for(tubes: [HungTube], pipe: Pipe, offcut: Int) -> Text {
-  if tubes.is_empty() { return "not needed" }
-  lengths = tubes.map(hung => (hung.tube.length + pipe.allowance).with_commas()).join(" + ")
-  "{lengths} + {pipe.kerf * tubes.size} to the saw, {mm(offcut)} left"
+fn sum_for(lengths: [Int], kerf: Int, left: Int) -> Text {
+  if lengths.is_empty() { return "not needed" }
+  cuts = lengths.map(length => length.with_commas()).join(" + ")
+  "{cuts} + {kerf * lengths.size} to the saw, {mm(left)} left"
 }
 
 fn percent(part: Int, whole: Int) -> F64 { (100.0 * F64(part) / F64(whole)).round_to(2) }

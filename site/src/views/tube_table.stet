@@ -3,6 +3,7 @@ import fields
 import extra/data_table
 import ../rules/hanging { Hanging, HungTube }
 import ../rules/pitch
+import ../rules/progress { Progress }
 import ./words
 
 pub data Row {
@@ -19,13 +20,13 @@ pub data Row {
 
 pub Row is fields.Fields
 
-fn row_for(hung: HungTube, allowance: Int) -> Row {
+fn row_for(hung: HungTube, work: Progress) -> Row {
   tube = hung.tube
   Row {
     number: hung.number,
     note: pitch.name_of(tube.note),
-    piece: words.piece_name(tube.piece),
-    sawn: words.mm(tube.length + allowance),
+    piece: match tube.stage { :planned(piece) => words.piece_name(piece) },
+    sawn: words.mm(work.saw_length(tube)),
     length: words.mm(tube.length),
     hole: words.mm(hung.hole),
     cord: words.mm(hung.cord()),
@@ -34,7 +35,7 @@ fn row_for(hung: HungTube, allowance: Int) -> Row {
   }
 }
 
-pub view TubeTable(chime: Hanging, allowance: Int) {
+pub view TubeTable(chime: Hanging, work: Progress) {
   live columns = [
     data_table.column("note", "Tube", sortable: false),
     data_table.column("piece", "From", sortable: false),
@@ -44,8 +45,8 @@ pub view TubeTable(chime: Hanging, allowance: Int) {
     data_table.column("cord", "Cord", sortable: false, numeric: true),
     data_table.column("hertz", "Pitch", sortable: false, numeric: true),
     data_table.column("tuning", "Tuning", sortable: false, numeric: true),
-  ].filter(column => column.field != "sawn" or allowance > 0)
-  live rows = chime.tubes.map(hung => row_for(hung, allowance))
+  ].filter(column => column.field != "sawn" or work.plan.pipe.allowance > 0)
+  live rows = chime.tubes.map(hung => row_for(hung, work))
   live table = data_table.table(@rows, row => "{row.number}", @columns)
 
   <data_table.Table table={@table} label="Tubes to cut" class="tubes" cards={false}>
