@@ -41,7 +41,7 @@ fn smaller_sets(needs: [Size]) -> List<List<Bool>> {
   sets[1..].sorted_by(kept => kept.count(is_kept => not is_kept))
 }
 
-// Cuts all of these, and moves the tubes that have places only if it has to.
+// Cuts all of these, and moves the tubes that still fit only if the rest won't go around them.
 fn arrange(needs: [Size], before: [Cut], stock: [Size]) -> List<Cut>? {
   require before.size == needs.size
   claim if result is some(cuts) { is_packing(cuts, needs, stock) }
@@ -51,19 +51,19 @@ fn arrange(needs: [Size], before: [Cut], stock: [Size]) -> List<Cut>? {
   pack(needs, stock)
 }
 
-// Leaves each tube that has a place where it is, and packs the others into the offcuts.
+// Leaves each tube that still fits where it was, and packs the others into the offcuts.
 fn fit_around(needs: [Size], before: [Cut], stock: [Size]) -> List<Cut>? {
   require before.size == needs.size
 
   var offcuts: List<Size> = stock, unplaced: List<Size> = needs
   for i, cut in before {
-    if cut.length != needs[i] { continue }
-    offcuts[cut.piece] = try Size.of(offcuts[cut.piece] - cut.length)
+    if cut.length != needs[i] or cut.length > offcuts[cut.piece] { continue }
+    offcuts[cut.piece] -= cut.length
     unplaced[i] = 0
   }
 
   added = try pack(unplaced, offcuts)
-  List.filled_by(needs.size, i => if before[i].length == needs[i] { before[i] } else { added[i] })
+  List.filled_by(needs.size, i => if unplaced[i] < needs[i] { before[i] } else { added[i] })
 }
 
 fn gives(cuts: [Cut], needs: [Size], stock: [Size]) -> Bool {

@@ -16,13 +16,14 @@ test "tubes that still fit stay where they were, though an earlier piece has roo
   expect placed([500, 0, 300], "C-B", [2000, 300, 500]) == "C-B"
 }
 
-test "a tube that had no place is fitted around the others" {
+test "a tube that had no place, or has lost it, is fitted around the others" {
+  expect placed([500, 400, 300], "ABC", [2000, 400, 0]) == "ABA"
   expect placed([500, 400, 300], "-AA", [900, 500]) == "BAA"
 }
 
 test "tubes move if that's the only way to cut them all" {
   expect placed([500, 400, 300], "-BA", [700, 500]) == "BAA"
-  expect placed([500, 400, 300], "AAB", [899, 700]) == "ABA"
+  expect placed([500, 400, 300], "AAB", [899, 699]) == "ABA"
 }
 
 test "more tubes come before lower ones" { expect placed([500, 400, 300], "A--", [700]) == "-AA" }

@@ -1,32 +1,53 @@
 // How far the cutting of a plan has got. The page shows and plays this, even before the first cut.
+import ./design { PieceLength, most_pieces }
+import ./packing
 import ./pitch { Millihertz, Note }
-import ./plan { Plan, shortest_tube }
+import ./placing
+import ./plan { Pipe, Plan, shortest_tube }
+import ./shortfall
+
+// A cut that she's made. It stays on its piece's account, whatever becomes of the tube.
+pub data Sawn { note: Note, length: Int }
 
 // `left` is what she has of a piece now.
-pub data Piece { whole: Size, left: Size }
+pub data Piece { whole: Size, cuts: List<Sawn> = [], left: Size }
 
 // A piece is known by its position in the list.
-pub type Stage = planned(piece: Int)
+pub type Stage = planned(piece: Int) | needs_pipe | sawn(piece: Int)
 
+// The length is a sawn tube's present one, and any other's finished one.
 pub data Tube { note: Note, length: Int, pitch: Millihertz, stage: Stage }
+
+// `out_of_date` is an entry about a tube or a piece that isn't as the entry supposes, which could
+// come from another tab or a damaged job.
+pub type Refusal = too_short | more_than_piece(piece: Int, left: Int) | no_room | out_of_date
 
 pub type Progress {
   pub readonly plan: Plan,
   pub readonly pieces: List<Piece>,
   pub readonly tubes: List<Tube>,
 }
-  // No plan uses pipe that she doesn't have.
+  // Every millimeter is accounted for.
+  claim every piece in @pieces {
+    piece.cuts.sum(cut => cut.length + @plan.pipe.kerf) + piece.left == piece.whole
+  }
+  // No plan uses pipe that she no longer has.
+  claim @pieces.size > 0
   claim every tube in @tubes {
     if tube.stage is :planned(at) { 0 <= at < @pieces.size }
   }
   claim every at, piece in @pieces { planned_from(@tubes, at, @plan.pipe) <= piece.left }
-  // The notes stay put.
+  // The notes stay put, and an unsawn tube has the plan's length.
   claim @tubes.size == @plan.tubes.size
   claim every i, tube in @tubes {
-    tube.note == @plan.tubes[i].note and tube.length >= shortest_tube
+    tube.note == @plan.tubes[i].note
+      and tube.length >= shortest_tube
+      and (tube.stage is :sawn(..) or tube.length == @plan.tubes[i].length)
   }
+  // A tube's pitch comes from its present length.
+  claim every tube in @tubes { tube.pitch == @plan.pipe.test_piece.pitch_at(tube.length) }
 
-spec fn planned_from(tubes: [Tube], piece: Int, pipe: plan.Pipe) -> Int {
+spec fn planned_from(tubes: [Tube], piece: Int, pipe: Pipe) -> Int {
   tubes.sum(tube => {
     if tube.stage == :planned(piece) { tube.length + pipe.allowance + pipe.kerf } else { 0 }
   })
@@ -35,15 +56,23 @@ spec fn planned_from(tubes: [Tube], piece: Int, pipe: plan.Pipe) -> Int {
 pub fn Progress.new(grown: Plan) -> Progress {
   claim result.plan == grown and result.pieces.map(piece => piece.left) == grown.pipe.stock
   claim every i, tube in grown.tubes {
-    result.tubes[i]
-      == Tube { note: tube.note, length: tube.length, pitch: tube.pitch, stage: :planned(tube.piece) }
+    result.tubes[i] == Tube {
+      note: tube.note,
+      length: tube.length,
+      pitch: tube.pitch,
+      stage: :planned(tube.piece),
+    }
   }
 
   tubes = grown.tubes.map(tube => {
     Tube { note: tube.note, length: tube.length, pitch: tube.pitch, stage: :planned(tube.piece) }
   })
 
-  Progress { plan: grown, pieces: grown.pipe.stock.map(whole => Piece { whole, left: whole }), tubes }
+  Progress {
+    plan: grown,
+    pieces: grown.pipe.stock.map(whole => Piece { whole, left: whole }),
+    tubes,
+  }
 }
 
 // What will be left of a piece once its planned tubes are sawn.
@@ -60,3 +89,80 @@ pub fn Progress.offcut(self, piece: Int) -> Int {
 
 // The length at which an unsawn tube is to be sawn.
 pub fn Progress.saw_length(self, tube: Tube) -> Int { tube.length + @plan.pipe.allowance }
+
+pub fn Tube.is_sawn(self) -> Bool { @stage is :sawn(..) }
+
+// The shortest extra piece with which all the unsawn tubes could be cut.
+pub fn Progress.missing_piece(self) -> PieceLength? {
+  shortfall.shortest_extra(needs_of(@tubes, @plan.pipe), @pieces.map(piece => piece.left))
+}
+
+fn Progress.position_of(self, note: Note) -> Int {
+  @tubes.find_where(tube => tube.note == note) else fail Refusal.out_of_date
+}
+
+pub fn Progress.saw(edit self, note: Note, piece: Int, length: Int) {
+  at = @position_of(note)
+  if @tubes[at].is_sawn() or not (0 <= piece < @pieces.size) { fail Refusal.out_of_date }
+  if length < shortest_tube { fail Refusal.too_short }
+  (left, kerf) = (@pieces[piece].left, @plan.pipe.kerf)
+  if length > left - kerf { fail Refusal.more_than_piece(piece, left) }
+
+  @pieces[piece].cuts.push(Sawn { note, length })
+  @pieces[piece].left = left - length - kerf
+  @tubes[at] = Tube {
+    note,
+    length,
+    pitch: @plan.pipe.test_piece.pitch_at(length),
+    stage: :sawn(piece),
+  }
+
+  @tubes = replan(@tubes, @pieces, @plan.pipe)
+}
+
+// With no room for another piece, the tube is thrown away.
+pub fn Progress.scrap(edit self, note: Note) {
+  at = @position_of(note)
+  if not @tubes[at].is_sawn() { fail Refusal.out_of_date }
+
+  length = @tubes[at].length
+  if @pieces.size < most_pieces { @pieces.push(Piece { whole: length, left: length }) }
+  first = @plan.tubes[at]
+  @tubes[at] = Tube { note, length: first.length, pitch: first.pitch, stage: :needs_pipe }
+  @tubes = replan(@tubes, @pieces, @plan.pipe)
+}
+
+pub fn Progress.add_piece(edit self, length: PieceLength) {
+  if @pieces.size >= most_pieces { fail Refusal.no_room }
+
+  @pieces.push(Piece { whole: length, left: length })
+  @tubes = replan(@tubes, @pieces, @plan.pipe)
+}
+
+fn needs_of(tubes: [Tube], pipe: Pipe) -> List<Size> {
+  tubes.map(tube => Size(if tube.is_sawn() { 0 } else { tube.length + pipe.allowance + pipe.kerf }))
+}
+
+fn replan(tubes: [Tube], pieces: [Piece], pipe: Pipe) -> List<Tube> {
+  needs = needs_of(tubes, pipe)
+  before = List.filled_by(tubes.size, i => match tubes[i].stage {
+    :planned(piece) => packing.Cut { length: needs[i], piece }
+    else => packing.Cut { length: 0, piece: 0 }
+  })
+
+  cuts = placing.place(needs, before, pieces.map(piece => piece.left))
+  var planned = List<Tube>()
+  for i, cut in cuts {
+    stage: Stage = if tubes[i].is_sawn() {
+      tubes[i].stage
+    } else if cut.length > 0 {
+      :planned(cut.piece)
+    } else {
+      :needs_pipe
+    }
+
+    planned.push(Tube { ..tubes[i], stage })
+  }
+
+  planned
+}

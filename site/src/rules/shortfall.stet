@@ -31,13 +31,26 @@ pub fn missing_piece(pipe: Pipe, wish: Wish) -> PieceLength? {
 
   intervals = music.intervals(wish.scale, wish.mood, wish.count)
   if not pipe.can_sound(wish.root, intervals) { return none }
-  needs = pipe.needs(wish.root, intervals)
-  if not is_enough(needs, pipe.stock, longest_piece) { return none }
+  shortest_extra(pipe.needs(wish.root, intervals), pipe.stock)
+}
+
+// The shortest single piece with which these could all be cut.
+pub fn shortest_extra(needs: [Size], stock: [Size]) -> PieceLength? {
+  claim if result is some(length) {
+    packing.can_pack(needs, [Size(length)] + stock)
+      and every shorter in 1..length { not packing.can_pack(needs, [Size(shorter)] + stock) }
+  }
+
+  claim if result is none {
+    every length: PieceLength { not packing.can_pack(needs, [Size(length)] + stock) }
+  }
+
+  if not is_enough(needs, stock, longest_piece) { return none }
 
   var too_short = 0, enough = longest_piece
   while enough - too_short > 1 {
     length = (too_short + enough) / 2
-    if is_enough(needs, pipe.stock, length) { enough = length } else { too_short = length }
+    if is_enough(needs, stock, length) { enough = length } else { too_short = length }
   }
 
   enough

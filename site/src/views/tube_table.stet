@@ -25,7 +25,11 @@ fn row_for(hung: HungTube, work: Progress) -> Row {
   Row {
     number: hung.number,
     note: pitch.name_of(tube.note),
-    piece: match tube.stage { :planned(piece) => words.piece_name(piece) },
+    piece: match tube.stage {
+      :planned(piece) => words.piece_name(piece)
+      :needs_pipe => "needs pipe"
+      :sawn(piece) => "{words.piece_name(piece)}, sawn"
+    },
     sawn: words.mm(work.saw_length(tube)),
     length: words.mm(tube.length),
     hole: words.mm(hung.hole),
