@@ -45,13 +45,24 @@ pub fn TestPiece.pitch_at(self, length: Int) -> Millihertz {
   require length > 0
   claim result * (length * length) <= @measured() < (result + 1) * (length * length)
 
-  @constant() / (length * length)
+  at_length(@constant(), length)
+}
+
+pub fn at_length(constant: Int, length: Int) -> Millihertz {
+  require constant >= 0 and length > 0
+  claim result * (length * length) <= constant < (result + 1) * (length * length)
+
+  constant / (length * length)
 }
 
 // Half a millimeter more would be flat, and half a millimeter less wouldn't.
 pub spec fn TestPiece.is_nearest_length(self, length: Int, pitch: Millihertz) -> Bool {
-  4 * @measured() < (2 * length + 1) * (2 * length + 1) * pitch
-    and (length == 0 or (2 * length - 1) * (2 * length - 1) * pitch <= 4 * @measured())
+  is_nearest(@measured(), length, pitch)
+}
+
+pub spec fn is_nearest(constant: Int, length: Int, pitch: Millihertz) -> Bool {
+  4 * constant < (2 * length + 1) * (2 * length + 1) * pitch
+    and (length == 0 or (2 * length - 1) * (2 * length - 1) * pitch <= 4 * constant)
 }
 
 // The whole number of millimeters that's nearest to the exact length for a pitch.
@@ -59,6 +70,30 @@ pub fn TestPiece.length_for(self, pitch: Millihertz) -> Int {
   require pitch > 0
   claim @is_nearest_length(result, pitch)
 
-  half_millimeters = (4 * @constant() / pitch).isqrt()
+  nearest_length(@constant(), pitch)
+}
+
+pub fn nearest_length(constant: Int, pitch: Millihertz) -> Int {
+  require constant >= 0 and pitch > 0
+  claim is_nearest(constant, result, pitch)
+
+  half_millimeters = (4 * constant / pitch).isqrt()
   (half_millimeters + 1) / 2
+}
+
+// Whether a pitch is within half an octave of what this predicts for a length. Half an octave is a
+// ratio whose square is 2.
+pub fn TestPiece.is_near(self, hertz: Hundredths, length: Int) -> Bool {
+  require length > 0
+  spec found = 10 * hertz.units * length * length
+  claim result
+    == (found > 0
+      and found * found <= 2 * @measured() * @measured()
+      and @measured() * @measured() <= 2 * found * found)
+
+  expected = i128(@constant())
+  heard = 10 * i128(hertz.units) * length * length
+  0 < heard <= 2 * expected
+    and heard * heard <= 2 * expected * expected
+    and expected * expected <= 2 * heard * heard
 }

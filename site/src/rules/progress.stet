@@ -1,7 +1,7 @@
 // How far the cutting of a plan has got. The page shows and plays this, even before the first cut.
 import ./design { PieceLength, most_pieces }
 import ./packing
-import ./pitch { Millihertz, Note }
+import ./pitch { Hundredths, Millihertz, Note, TestPiece }
 import ./placing
 import ./plan { Pipe, Plan, shortest_tube }
 import ./shortfall
@@ -12,15 +12,27 @@ pub data Sawn { note: Note, length: Int }
 // `left` is what she has of a piece now.
 pub data Piece { whole: Size, cuts: List<Sawn> = [], left: Size }
 
+// A tube's pitch as she measured it, and the length that it had then. It's free of a test piece's
+// ranges, since a sawn tube can be far longer, or ring far higher.
+pub data Reading { length: Int, hertz: Hundredths }
+
 // A piece is known by its position in the list.
-pub type Stage = planned(piece: Int) | needs_pipe | sawn(piece: Int)
+pub type Stage = planned(piece: Int) | needs_pipe | sawn(piece: Int, reading: Reading?)
 
 // The length is a sawn tube's present one, and any other's finished one.
 pub data Tube { note: Note, length: Int, pitch: Millihertz, stage: Stage }
 
 // `out_of_date` is an entry about a tube or a piece that isn't as the entry supposes, which could
 // come from another tab or a damaged job.
-pub type Refusal = too_short | more_than_piece(piece: Int, left: Int) | no_room | out_of_date
+pub type Refusal =
+  | too_short
+  | more_than_piece(piece: Int, left: Int)
+  | more_than_tube(length: Int)
+  | far_off(predicted: Millihertz)
+  | no_room
+  | out_of_date
+
+pub type Advice = trim_to(length: Int) | right | short_by(lacking: Int)
 
 pub type Progress {
   pub readonly plan: Plan,
@@ -44,8 +56,21 @@ pub type Progress {
       and tube.length >= shortest_tube
       and (tube.stage is :sawn(..) or tube.length == @plan.tubes[i].length)
   }
-  // A tube's pitch comes from its present length.
-  claim every tube in @tubes { tube.pitch == @plan.pipe.test_piece.pitch_at(tube.length) }
+  // Each tube rings as it now is, to within a thousandth of a hertz.
+  claim every tube in @tubes { tube.rings_true(@plan.pipe.test_piece) }
+
+// Pitch times length squared, by the tube's own measurement if it has one.
+spec fn Tube.measured(self, test_piece: TestPiece) -> Int {
+  if @stage is :sawn(_, some(own)) {
+    10 * own.hertz.units * own.length * own.length
+  } else {
+    10 * test_piece.hertz.units * test_piece.length * test_piece.length
+  }
+}
+
+spec fn Tube.rings_true(self, test_piece: TestPiece) -> Bool {
+  @pitch * (@length * @length) <= @measured(test_piece) < (@pitch + 1) * (@length * @length)
+}
 
 spec fn planned_from(tubes: [Tube], piece: Int, pipe: Pipe) -> Int {
   tubes.sum(tube => {
@@ -97,6 +122,26 @@ pub fn Progress.missing_piece(self) -> PieceLength? {
   shortfall.shortest_extra(needs_of(@tubes, @plan.pipe), @pieces.map(piece => piece.left))
 }
 
+pub fn Progress.advice(self, tube: Tube) -> Advice {
+  right = @right_length(tube)
+  if tube.length > right { return :trim_to(right) }
+  if tube.length < right { :short_by(right - tube.length) } else { :right }
+}
+
+fn Progress.right_length(self, tube: Tube) -> Int {
+  constant = constant_of(tube.stage, @plan.pipe.test_piece)
+  max(pitch.nearest_length(constant, pitch.of_note(tube.note)), shortest_tube)
+}
+
+fn constant_of(stage: Stage, test_piece: TestPiece) -> Int {
+  :sawn(_, some(own)) = stage else return test_piece.constant()
+  own.hertz.units * 10 * own.length * own.length
+}
+
+fn tube_of(note: Note, length: Int, stage: Stage, test_piece: TestPiece) -> Tube {
+  Tube { note, length, pitch: pitch.at_length(constant_of(stage, test_piece), length), stage }
+}
+
 fn Progress.position_of(self, note: Note) -> Int {
   @tubes.find_where(tube => tube.note == note) else fail Refusal.out_of_date
 }
@@ -110,14 +155,28 @@ pub fn Progress.saw(edit self, note: Note, piece: Int, length: Int) {
 
   @pieces[piece].cuts.push(Sawn { note, length })
   @pieces[piece].left = left - length - kerf
-  @tubes[at] = Tube {
-    note,
-    length,
-    pitch: @plan.pipe.test_piece.pitch_at(length),
-    stage: :sawn(piece),
-  }
+  @tubes[at] = tube_of(note, length, :sawn(piece, none), @plan.pipe.test_piece)
 
   @tubes = replan(@tubes, @pieces, @plan.pipe)
+}
+
+// A likely overtone is judged by the original test piece, so that readings can't creep toward one.
+pub fn Progress.measure(edit self, note: Note, hertz: Hundredths) {
+  at = @position_of(note)
+  :sawn(piece, _) = @tubes[at].stage else fail Refusal.out_of_date
+  (length, test_piece) = (@tubes[at].length, @plan.pipe.test_piece)
+  if not test_piece.is_near(hertz, length) { fail Refusal.far_off(test_piece.pitch_at(length)) }
+
+  @tubes[at] = tube_of(note, length, :sawn(piece, Reading { length, hertz }), test_piece)
+}
+
+pub fn Progress.trim(edit self, note: Note, length: Int) {
+  at = @position_of(note)
+  if not @tubes[at].is_sawn() { fail Refusal.out_of_date }
+  if length < shortest_tube { fail Refusal.too_short }
+  if length > @tubes[at].length { fail Refusal.more_than_tube(@tubes[at].length) }
+
+  @tubes[at] = tube_of(note, length, @tubes[at].stage, @plan.pipe.test_piece)
 }
 
 // With no room for another piece, the tube is thrown away.
@@ -127,8 +186,7 @@ pub fn Progress.scrap(edit self, note: Note) {
 
   length = @tubes[at].length
   if @pieces.size < most_pieces { @pieces.push(Piece { whole: length, left: length }) }
-  first = @plan.tubes[at]
-  @tubes[at] = Tube { note, length: first.length, pitch: first.pitch, stage: :needs_pipe }
+  @tubes[at] = tube_of(note, @plan.tubes[at].length, :needs_pipe, @plan.pipe.test_piece)
   @tubes = replan(@tubes, @pieces, @plan.pipe)
 }
 

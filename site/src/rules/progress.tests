@@ -42,6 +42,8 @@ test "an entry is refused if its tube or its piece isn't there, or the tube's at
   expect work.saw(f4 + 1, 0, 657) fails Refusal.out_of_date
   expect work.saw(f4, each(-1, 3), 657) fails Refusal.out_of_date
   expect work.scrap(f4) fails Refusal.out_of_date
+  expect work.measure(f4, 349.00) fails Refusal.out_of_date
+  expect work.trim(f4, 600) fails Refusal.out_of_date
   work.saw(f4, 0, 657)
   expect work.saw(f4, 1, 657) fails Refusal.out_of_date
 }
@@ -82,4 +84,92 @@ test "the highest tube needs pipe when one must, and the shortest extra piece gi
   expect places(work) == "A*AAB-"
   work.add_piece(440)
   expect places(work) == "A*AABD"
+}
+
+fn lowest(work: Progress) -> (Millihertz, Advice) {
+  (work.tubes[0].pitch, work.advice(work.tubes[0]))
+}
+
+test "a measured tube is its own test piece, at the length that it had then" {
+  var work = started(Design { allowance: 6 })
+  work.saw(f4, 0, 663)
+  expect lowest(work) == (342_881, :trim_to(657))
+  work.measure(f4, 346.00)
+  expect lowest(work) == (346_000, :trim_to(660))
+  work.trim(f4, 660)
+  expect lowest(work) == (349_152, :right)
+  work.trim(f4, 659)
+  expect lowest(work) == (350_213, :short_by(1))
+  work.measure(f4, 347.00)
+  expect lowest(work) == (347_000, :trim_to(657))
+  expect lefts(work)[0] == 1135 and work.tubes[1].pitch == 440_412
+}
+
+test "a pitch is taken up to half an octave from the original test piece's, however it was measured" {
+  // At 400 mm the test piece says 942 Hz, and half an octave is 666.095 or 1,332.189.
+  var work = started()
+  work.saw(f4, 0, 400)
+  work.measure(f4, each(666.10, 1332.18))
+  far = each(666.09, 1332.19, 0.00, -942.00, Hundredths.units(Int.max_value()))
+  expect work.measure(f4, far) fails Refusal.far_off(942_000)
+  work.measure(f4, each(666.10, 1332.18))
+}
+
+test "a tube is trimmed to no more than it has, and no less than 80 mm" {
+  var work = started()
+  work.saw(f4, 0, 660)
+  expect work.trim(f4, 661) fails Refusal.more_than_tube(660)
+  expect work.trim(f4, 79) fails Refusal.too_short
+  work.trim(f4, 660)
+  work.trim(f4, 80)
+  expect lowest(work) == (23_550_000, :short_by(577))
+}
+
+test "a tube is never to be trimmed under 80 mm" {
+  // The top note, G4, is 87 mm of this pipe, but 73 mm by what she measures.
+  var work = started(Design { test_length: 92, test_hertz: 349.23, size: 0, count: 3 })
+  note = work.tubes[2].note
+  work.saw(note, 0, 92)
+  work.measure(note, 250.00)
+  expect work.advice(work.tubes[2]) == :trim_to(80)
+  work.trim(note, 80)
+  expect work.advice(work.tubes[2]) == :right
+}
+
+test "a scrapped tube is a piece of its present length, and its measurement is forgotten" {
+  var work = started()
+  work.saw(f4, 0, 663)
+  work.measure(f4, 346.00)
+  work.trim(f4, 600)
+  work.scrap(f4)
+  expect lefts(work) == [1135, 1200, 900, 600] and work.tubes[0].pitch == 349_172
+  work.saw(f4, 0, 663)
+  expect lowest(work) == (342_881, :trim_to(657))
+}
+
+test "the longest tube of very thin pipe still has a pitch" {
+  var thin = started(Design {
+    stock: [12_000, 900],
+    test_length: 125,
+    test_hertz: 20.00,
+    size: 36,
+    count: 3,
+  })
+
+  thin.saw(thin.tubes[0].note, 0, 11_998)
+  expect thin.tubes[0].pitch == 2
+}
+
+test "a tube can be measured far outside a test piece's ranges" {
+  var fat = started(Design {
+    stock: [12_000, 12_000, 12_000],
+    test_length: 3000,
+    test_hertz: 10000.00,
+    size: 0,
+    count: 3,
+  })
+
+  fat.saw(fat.tubes[0].note, 0, 80)
+  fat.measure(fat.tubes[0].note, 19_000_000.00)
+  expect lowest(fat) == (19_000_000_000, :short_by(10_699))
 }
