@@ -2,7 +2,6 @@
 import storage
 import ./rules/design { Design, PieceLength, most_pieces }
 import ./rules/hanging { hang }
-import ./rules/progress { Progress }
 import ./rules/saving
 
 live saved = storage.slot("design", Design {}, from_text: saving.read_design)
@@ -19,11 +18,18 @@ pub live set_aside = @shelf.value
 pub live chosen = @saved.value
 pub live pipe = @chosen.pipe()
 pub live wish = @chosen.wish()
-pub live grown = @chosen.grow()
-pub live work = @grown.map(it => Progress(it))
+pub live work = @chosen.progress()
+pub live grown = @work?.plan
 pub live chime = @work.map(it => hang(it, @chosen.diameter))
 
-pub fn change(make_change: pure fn(edit Design)) { @saved.change(make_change) }
+// The lock is kept here as well as on the page, since another tab may have just started cutting.
+pub fn change(make_change: pure fn(edit Design)) {
+  @saved.change(it => {
+    var changed = copy it
+    make_change(edit changed)
+    it.adjust(changed)
+  })
+}
 
 // Sets her design aside, unless it's only the sample, and puts this one on the bench. Neither
 // leaves one slot until it's saved in the other, so this returns false if hers couldn't be.

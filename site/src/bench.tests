@@ -25,7 +25,10 @@ fn notices(tab: BrowserTab) -> List<Text> { tab.texts(css(".notice p")) }
 
 test "a design that can't be read gives the sample, with a notice until she changes it" {
   set_time_limit(120s)
-  tab = open_saved("design", each(cut_off, json.encode(Design {}).replace(`:6}`, `:9}`)))
+  tab = open_saved(
+    "design",
+    each(cut_off, json.encode(Design {}).replace(`"count":6`, `"count":9`)),
+  )
   expect column(tab, "Length") == ["657 mm", "585 mm", "537 mm", "507 mm", "465 mm", "438 mm"]
   expect notices(tab) == [design_notice]
   tab.set_frame_rate(1)

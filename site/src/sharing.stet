@@ -55,5 +55,6 @@ fn read_checked(code: Str, sent_sum: Text?) -> Design? {
 }
 
 fn read(code: Str) -> Design? {
-  json.try_decode<Design>(try (try codec.from_base64(code)).utf8())
+  shared = try json.try_decode<Design>(try (try codec.from_base64(code)).utf8())
+  if shared.is_possible() { shared } else { none }
 }

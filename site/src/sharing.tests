@@ -1,6 +1,7 @@
 import random
 import test_tabs { BrowserTab, open_tab, wait }
 import ./helpers { column, enter, fanfare, open_with }
+import ./rules/helpers as rule_helpers { made_possible }
 
 with test_tabs
 
@@ -110,7 +111,8 @@ fn opened_by(query: Str) -> Design? {
   read_checked(try parameter(query, "chime"), parameter(query, "check"))
 }
 
-test "a link gives the design that was sent, and no other if it's damaged" (sent: Design) {
+test "a link gives the design that was sent, and no other if it's damaged" (drawn: Design) {
+  sent = made_possible(drawn)
   query = query_for(sent)
   expect opened_by(query) == sent
   for at in 0..query.size {
@@ -142,6 +144,10 @@ test "a link can't carry what the form would turn down" {
     `{"size":37}`,
     `{"count":2}`,
     `{"count":9}`,
+    `{"allowance":21}`,
+    `{"job":{"notes":[65,69,72,74,77,79]}}`,
+    `{"job":{"notes":[65,69,72,74,77,81],"entries":[]}}`,
+    `{"job":{"notes":[65,69,72,74,77,79],"entries":[{"sawn":[69,2,899]}]}}`,
   )
 
   expect read(codec.base64_url(text)) is none

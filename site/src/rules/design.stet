@@ -1,9 +1,11 @@
 // All that a person enters or dials. Everything else on the page is worked out from it.
 import json { Json }
 import ./hanging { Diameter }
+import ./job { Entry, Job }
 import ./music { Mood, Scale, TubeCount }
 import ./pitch { TestHertz, TestLength, TestPiece }
 import ./plan { Allowance, Kerf, Pipe, Plan, Root, Wish }
+import ./progress { Progress, Refusal }
 import ./tone { Metal }
 
 pub const most_pieces = 12
@@ -34,9 +36,11 @@ pub data Design {
   mood: Mood = :serene,
   size: ChimeSize = 19,
   count: TubeCount = 6,
+  job: Job? = none,
 }
 
-pub Design is Json
+// A job that's none is written too, so that one whose name is damaged can be missed.
+pub Design is Json { writes_null = true }
 
 // The plan that the page shows and plays, with its rules stated in the figures that she entered.
 pub fn Design.grow(self) -> Plan? {
@@ -79,6 +83,49 @@ pub fn Design.grow(self) -> Plan? {
   claim terminates
 
   plan.grow(@pipe(), @wish())
+}
+
+// The plan, as far as it's been cut. This is none if there's no plan, or the job is impossible.
+pub fn Design.progress(self) -> Progress? {
+  claim if result is some(work) { @grow() == some(work.plan) }
+  claim if @job is none { (result is none) == (@grow() is none) }
+
+  grown = try @grow()
+  if @job is some(job) { job.replay(grown) } else { Progress(grown) }
+}
+
+pub fn Design.is_possible(self) -> Bool { @job is none or @progress() is not none }
+
+// Takes the figures of a changed design, apart from those that a job locks.
+pub fn Design.adjust(edit self, changed: Design) {
+  claim if old @job is none { self == changed }
+  claim if old @job is not none {
+    self == Design { ..old self, metal: changed.metal, diameter: changed.diameter }
+  }
+
+  if @job is none {
+    self = changed
+  } else {
+    (@metal, @diameter) = (changed.metal, changed.diameter)
+  }
+}
+
+pub fn Design.start_cutting(edit self) {
+  if @job is none { @job = @grow().map(grown => Job(grown)) }
+}
+
+pub fn Design.enter(edit self, entry: Entry) {
+  claim self == Design { ..old self, job: @job }
+  claim if fails { self == old self }
+
+  var work = @progress() else fail Refusal.out_of_date
+  edit job = @job else fail Refusal.out_of_date
+  entry.apply(edit work)
+  job.entries.push(entry)
+}
+
+pub fn Design.undo(edit self) {
+  if edit @job is some(job) { _ = job.entries.pop() }
 }
 
 pub fn Design.pipe(self) -> Pipe {

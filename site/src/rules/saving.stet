@@ -4,9 +4,17 @@
 import json
 import ./design { Design }
 
+// These came together, so a design that has neither is an older one, and doesn't lack them.
+const later_names: List<Text> = ["allowance", "job"]
+
 pub fn read_design(text: Str) -> Design? {
   saved = json.parse(text) catch _ { return none }
-  if is_damaged(saved.root()) { none } else { json.try_decode<Design>(text) }
+  if is_damaged(saved.root()) { return none }
+  if (try json.try_decode<Design>(text)).is_possible() {
+    json.try_decode<Design>(text)
+  } else {
+    none
+  }
 }
 
 pub fn read_shelf(text: Str) -> List<Design>? {
@@ -15,13 +23,16 @@ pub fn read_shelf(text: Str) -> List<Design>? {
     if is_damaged(kept) { return none }
   }
 
+  if not (try json.try_decode<List<Design>>(text)).all(kept => kept.is_possible()) { return none }
   json.try_decode<List<Design>>(text)
 }
 
 // It has no figures at all, or it lacks one and has a strange name, which may be what's left of it.
 fn is_damaged(saved: json.Node) -> Bool {
   whole = json.parse(json.encode(Design {})) catch _ { panic("a design is written as JSON") }
-  (known, given) = (names_in(whole.root()), names_in(saved))
+  given = names_in(saved)
+  is_older = not given.any(it => later_names.has(it))
+  known = names_in(whole.root()).filter(it => not (is_older and later_names.has(it)))
   given.is_empty() or (not known.all(it => given.has(it)) and not given.all(it => known.has(it)))
 }
 

@@ -1,10 +1,13 @@
-test "what was saved reads back as it was" (design: Design, other: Design) {
+import ./helpers { made_possible }
+
+test "what was saved reads back as it was" (first: Design, second: Design) {
+  (design, other) = (made_possible(first), made_possible(second))
   expect read_design(json.encode(design)) == design
   expect read_shelf(json.encode([design, other])) == some([design, other])
 }
 
 test "a design with a wrong letter anywhere, or that's cut off, isn't read" (design: Design) {
-  text = json.encode(design)
+  text = json.encode(made_possible(design))
   for at in 0..text.size {
     expect read_design(text[..at]) is none
     expect read_design("{text[..at]}x{text[at + 1..]}") is none
@@ -17,4 +20,39 @@ const older = `{"stock":[1100,900],"test_length":400,"test_hertz":942.00,"kerf":
 
 test "an older design reads as it did, and isn't cut long" {
   expect read_design(older) == Design { stock: [1100, 900], kerf: 3, allowance: 0 }
+  expect read_design(older.replace("}", `,"cord":2}`)) == read_design(older)
+}
+
+// Jobs that people have saved look like this, so it has to go on reading as it does.
+const in_progress = older.replace("[1100,900]", "[1800,1200,900]").replace("}", "")
+  + `,"allowance":6,"job":{"notes":[65,69,72,74,77,79],"entries":[{"sawn":[65,0,663]},`
+  + `{"measured":[65,346.00]},{"trimmed":[65,660]},{"sawn":[69,1,500]},{"scrapped":69},`
+  + `{"added":250}]}}`
+
+test "a saved job reads as it was left" {
+  work = read_design(in_progress)?.progress() else panic("it can be read")
+  expect work.pieces.map(piece => piece.left) == [1134, 697, 900, 500, 250]
+  expect (work.tubes[0].length, work.tubes[0].pitch) == (660, 349_152)
+}
+
+test "an impossible job makes a damaged design, on the bench or set aside" {
+  (sound, damaged) = each(
+    ("[65,0,663]", "[65,0,1798]"),
+    ("[65,0,663]", "[65,3,663]"),
+    ("[69,1,500]", "[69,1,79]"),
+    ("[69,1,500]", "[65,1,500]"),
+    ("346.00", "953.00"),
+    ("[65,660]", "[65,664]"),
+    (`"scrapped":69`, `"scrapped":72`),
+    (`"added":250`, `"added":0`),
+    ("77,79]", "77,81]"),
+    (`"size":19`, `"size":18`),
+    ("[1800,1200,900]", "[]"),
+    (`"job"`, `"jot"`),
+    (`"entries"`, `"entrees"`),
+  )
+
+  text = in_progress.replace(sound, damaged)
+  expect read_design(text) is none and read_shelf("[{older},{text}]") is none
+  expect read_shelf("[{older},{in_progress}]")?.size == 2
 }

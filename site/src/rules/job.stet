@@ -1,0 +1,49 @@
+// What she has entered at the saw. Only this is saved, and all else about a job is worked out from
+// it, so Undo just drops the last entry, and a job is possible if none of its entries is refused.
+import json { Json }
+import ./design { PieceLength }
+import ./pitch { Hundredths, Note }
+import ./plan { Plan }
+import ./progress { Progress }
+
+pub type Entry =
+  | sawn(note: Note, piece: Int, length: Int)
+  | measured(note: Note, hertz: Hundredths)
+  | trimmed(note: Note, length: Int)
+  | scrapped(note: Note)
+  | added(length: PieceLength)
+
+// The notes are kept so that a job is never taken for another chime's.
+pub data Job { notes: List<Note>, entries: List<Entry> }
+
+pub Entry is Json
+pub Job is Json
+
+pub fn Job.new(grown: Plan) -> Job {
+  Job { notes: grown.tubes.map(tube => tube.note), entries: [] }
+}
+
+// This is none if the job is impossible.
+pub fn Job.replay(self, grown: Plan) -> Progress? {
+  claim if result is some(work) {
+    work.plan == grown and work.tubes.map(tube => tube.note) == @notes
+  }
+
+  if grown.tubes.map(tube => tube.note) != @notes { return none }
+  var work = Progress(grown)
+  for entry in @entries {
+    entry.apply(edit work) catch _ { return none }
+  }
+
+  work
+}
+
+pub fn Entry.apply(self, edit work: Progress) {
+  match self {
+    :sawn(note, piece, length) => work.saw(note, piece, length)
+    :measured(note, hertz) => work.measure(note, hertz)
+    :trimmed(note, length) => work.trim(note, length)
+    :scrapped(note) => work.scrap(note)
+    :added(length) => work.add_piece(length)
+  }
+}
