@@ -8,6 +8,7 @@ import ./garden
 import ./rules/music { most_tubes }
 import ./sharing
 import ./speaker { Speaker, WebAudio }
+import ./views/at_the_saw { AtTheSaw }
 import ./views/controls { Controls }
 import ./views/cutting_plan { CuttingPlan }
 import ./views/hanging_plan { HangingPlan }
@@ -47,6 +48,7 @@ view Page() {
       <PipeForm/>
       if bench.work is some(work) and bench.chime is some(chime) {
         <CuttingPlan work={work} chime={chime}/>
+        <AtTheSaw/>
         <HangingPlan chime={chime}/>
       }
     </div>

@@ -1,6 +1,6 @@
 // The design that's on the workbench, which is kept in the browser, and the chime that it gives.
 import storage
-import ./rules/design { Design, PieceLength, most_pieces }
+import ./rules/design { Design, PieceLength }
 import ./rules/hanging { hang }
 import ./rules/saving
 
@@ -21,6 +21,14 @@ pub live wish = @chosen.wish()
 pub live work = @chosen.progress()
 pub live grown = @work?.plan
 pub live chime = @work.map(it => hang(it, @chosen.diameter))
+pub live is_cutting = @chosen.job is not none
+
+// The pieces as they were listed, which includes any that a job has added.
+pub live stock: List<Int> = if @work is some(work) {
+  work.pieces.map(piece => Int(piece.whole))
+} else {
+  @chosen.stock.map(whole => Int(whole))
+}
 
 // The lock is kept here as well as on the page, since another tab may have just started cutting.
 pub fn change(make_change: pure fn(edit Design)) {
@@ -50,9 +58,7 @@ pub fn switch_to(arriving: Design) -> Bool {
 
 pub fn discard(unwanted: Design) { @shelf.change(it => it.retain(other => other != unwanted)) }
 
-pub fn add_piece(length: PieceLength) {
-  change(it => if it.stock.size < most_pieces { it.stock.push(length) })
-}
+pub fn add_piece(length: PieceLength) { @saved.change(it => it.add_piece(length)) }
 
 // Another tab may have just removed the piece that these are about.
 pub fn resize_piece(piece: Int, length: PieceLength) {
@@ -62,3 +68,7 @@ pub fn resize_piece(piece: Int, length: PieceLength) {
 pub fn remove_piece(piece: Int) {
   change(it => if piece < it.stock.size { _ = it.stock.remove(piece) })
 }
+
+pub fn start_cutting() { @saved.change(it => it.start_cutting()) }
+
+pub fn undo() { @saved.change(it => it.undo()) }

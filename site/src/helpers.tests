@@ -31,3 +31,9 @@ pub fn column(tab: BrowserTab, heading: Str) -> List<Text> {
   at = tab.texts(css(".tubes thead th")).find(heading) else panic("no such column")
   tab.texts(css(".tubes tbody tr > :nth-child({at + 1})"))
 }
+
+pub fn start_cutting(chosen: Design = Design {}) -> BrowserTab {
+  tab = open_with(chosen)
+  tab.click("Start cutting")
+  tab
+}

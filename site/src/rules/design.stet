@@ -124,6 +124,15 @@ pub fn Design.enter(edit self, entry: Entry) {
   job.entries.push(entry)
 }
 
+// A thirteenth piece, which the page doesn't offer, is ignored.
+pub fn Design.add_piece(edit self, length: PieceLength) {
+  if @job is not none {
+    @enter(:added(length)) catch _ { return }
+  } else if @stock.size < most_pieces {
+    @stock.push(length)
+  }
+}
+
 pub fn Design.undo(edit self) {
   if edit @job is some(job) { _ = job.entries.pop() }
 }

@@ -26,6 +26,9 @@ pub fn made_possible(drawn: Design) -> Design {
   var chosen = Design { ..drawn, job: none }, rng = random.new(tries)
   chosen.start_cutting()
   if chosen.job is none { return chosen }
-  for _ in 0..tries { chosen.enter(likely_entry(chosen, edit rng)) catch _ { continue } }
+  for _ in 0..tries {
+    chosen.enter(likely_entry(chosen, edit rng)) catch _ { continue }
+  }
+
   chosen
 }

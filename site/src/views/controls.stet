@@ -6,7 +6,7 @@ import ../rules/music { Mood, Scale, fewest_tubes, most_tubes }
 import ../rules/pitch
 import ../rules/sway { Breeze }
 import ./dial { Dial }
-import ./verdict { Verdict }
+import ./verdict { Locked, Verdict }
 import ./words { mm }
 
 pub view Controls() {
@@ -22,13 +22,14 @@ pub view Controls() {
         <button
           class="small"
           aria-pressed={scale == bench.chosen.scale}
+          disabled={bench.is_cutting}
           on.click={bench.change(it => it.scale = scale)}
         >
           {scale.label}
         </button>
       }
     </div>
-    <Verdict/>
+    if bench.is_cutting { <Locked/> } else { <Verdict/> }
   </section>
 }
 
@@ -42,6 +43,7 @@ view MoodDial() {
     last={Mood.all.size - 1}
     reading={mood.label}
     detail={mood.hint}
+    is_locked={bench.is_cutting}
     on.turn={bench.change(it => it.mood = Mood.all[value])}
   />
 }
@@ -61,6 +63,7 @@ view SizeDial() {
     last={largest_size}
     reading={mm(bench.pipe.length_of(root))}
     detail={detail}
+    is_locked={bench.is_cutting}
     on.turn={bench.change(it => it.size = value)}
   />
 }
@@ -84,6 +87,7 @@ view TubesDial() {
     last={most_tubes}
     reading="{kept}"
     detail={detail}
+    is_locked={bench.is_cutting}
     on.turn={bench.change(it => it.count = value)}
   />
 }

@@ -24,6 +24,7 @@ svg {
 }
 
 svg:active { cursor: grabbing }
+.locked svg { opacity: 0.45; cursor: not-allowed; touch-action: auto }
 input:focus-visible + svg { outline: 2px solid var(--primary) }
 strong { font: 500 clamp(1rem, 4vw, 1.25rem) / 1.3 var(--font-heading) }
 small { color: var(--muted-foreground); line-height: 1.25 }

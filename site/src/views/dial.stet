@@ -14,12 +14,13 @@ pub view Dial(
   reading: Str,
   detail: Str,
   on.turn: Int,
+  is_locked: Bool = false,
 ) {
   var holder: Int? = none
   var is_turning = false
 
   fn grab(event: PointerEvent) {
-    if event.button != 0 { return }
+    if event.button != 0 or is_locked { return }
     (@holder, @is_turning) = (event.id, false)
     follow(event)
   }
@@ -35,7 +36,7 @@ pub view Dial(
     if step != setting { on.turn(step) }
   }
 
-  <div class="dial" id="{id}-dial">
+  <div class="dial" class.locked={is_locked} id="{id}-dial">
     <label for={id}>{label}</label>
     <input
       id={id}
@@ -45,6 +46,7 @@ pub view Dial(
       max={last}
       aria-valuetext="{reading}, {detail}"
       value={setting}
+      disabled={is_locked}
       on.input={on.turn(value)}
     />
     <svg

@@ -26,6 +26,7 @@ pub view PipeForm() {
       <Measure
         label="Outside diameter"
         shown="{bench.chosen.diameter}"
+        can_lock={false}
         on.enter={set_diameter(value)}
       />
       <Measure label="Saw loss per cut" shown="{bench.chosen.kerf}" on.enter={set_kerf(value)}/>
@@ -42,10 +43,13 @@ view Stock() {
   <div class="group">
     <h3>"Lengths on hand"</h3>
     <div class="fields" tabindex="-1">
-      for piece, length in bench.chosen.stock key piece { <Piece piece={piece} length={length}/> }
-      if bench.chosen.stock.size < most_pieces { <AnotherPiece/> }
+      for piece, length in bench.stock key piece { <Piece piece={piece} length={length}/> }
+      if bench.stock.size < most_pieces { <AnotherPiece/> }
     </div>
-    if bench.chosen.stock.size == most_pieces {
+    if bench.is_cutting {
+      <p class="muted">"These are locked. The cutting plan has what's left of each."</p>
+    }
+    if bench.stock.size == most_pieces {
       <p class="muted">"That's as many as the page takes. If you have more, list the longest."</p>
     }
   </div>
@@ -65,10 +69,16 @@ view Piece(piece: Int, length: Int) {
       aria-label="Length of piece {@name}"
       inputmode="numeric"
       value="{length}"
+      disabled={bench.is_cutting}
       on.change={bench.resize_piece(piece, read_piece(value) else return)}
     />
     <span>"mm"</span>
-    <button class="ghost icon small" aria-label="Remove piece {@name}" on.click={remove(event)}>
+    <button
+      class="ghost icon small"
+      aria-label="Remove piece {@name}"
+      disabled={bench.is_cutting}
+      on.click={remove(event)}
+    >
       <Icon name={icons.x}/>
     </button>
   </div>
@@ -128,11 +138,17 @@ view TestPieceFields() {
 }
 
 // The field goes back to `shown` if what's entered isn't taken, so it always agrees with the plan.
-view Measure(label: Str, shown: Str, on.enter: Text, unit: Str = "mm") {
+view Measure(label: Str, shown: Str, on.enter: Text, unit: Str = "mm", can_lock: Bool = true) {
   <label>
     {label}
     <span class="input">
-      <input aria-label={label} inputmode="decimal" value={shown} on.change={on.enter(value)}/>
+      <input
+        aria-label={label}
+        inputmode="decimal"
+        value={shown}
+        disabled={can_lock and bench.is_cutting}
+        on.change={on.enter(value)}
+      />
       <span>{unit}</span>
     </span>
   </label>

@@ -33,6 +33,16 @@ pub view Verdict() {
   </div>
 }
 
+// This takes the verdict's place during a job, whose stock is no longer the one that was judged.
+pub view Locked() {
+  <div class="verdict">
+    <p>
+      "The notes are locked while you cut. "
+      <button class="link" on.click={Window.focus("job")}>"Go to the saw"</button>
+    </p>
+  </div>
+}
+
 view Remedy() {
   length = missing_piece(bench.pipe, bench.wish) else return
 
