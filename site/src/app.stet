@@ -48,7 +48,7 @@ view Page() {
       <PipeForm/>
       if bench.work is some(work) and bench.chime is some(chime) {
         <CuttingPlan work={work} chime={chime}/>
-        <AtTheSaw/>
+        <AtTheSaw work={work}/>
         <HangingPlan chime={chime}/>
       }
     </div>

@@ -2,6 +2,7 @@
 import storage
 import ./rules/design { Design, PieceLength }
 import ./rules/hanging { hang }
+import ./rules/job { Entry }
 import ./rules/saving
 
 live saved = storage.slot("design", Design {}, from_text: saving.read_design)
@@ -70,5 +71,8 @@ pub fn remove_piece(piece: Int) {
 }
 
 pub fn start_cutting() { @saved.change(it => it.start_cutting()) }
+
+// Fails with a Refusal.
+pub fn record(entry: Entry) { @saved.change(it => it.enter(entry)) }
 
 pub fn undo() { @saved.change(it => it.undo()) }

@@ -37,3 +37,16 @@ pub fn start_cutting(chosen: Design = Design {}) -> BrowserTab {
   tab.click("Start cutting")
   tab
 }
+
+pub fn saw(tab: BrowserTab, note: Str, length: Int) {
+  tab.type("Sawn length of {note}", "{length}")
+  tab.click("Mark sawn: {note}")
+}
+
+// What a tube's card says of it, and then its advice.
+pub fn card(tab: BrowserTab, number: Int) -> List<Text> {
+  tab.texts(css("#tube-{number} :is(.state, .advice)"))
+}
+
+// What the cutting plan says of each piece.
+pub fn accounts(tab: BrowserTab) -> List<Text> { tab.texts(css(".sums > *")) }

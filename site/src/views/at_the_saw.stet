@@ -3,13 +3,22 @@ import icons { Icon }
 import ../bench
 import ../rules/job { Entry, Job }
 import ../rules/pitch { name_of }
+import ../rules/progress { Progress }
+import ./tube_card { TubeCard }
+import ./verdict { JobVerdict }
 import ./words { mm, piece_name }
 
-pub view AtTheSaw() {
+pub view AtTheSaw(work: Progress) {
   <section id="job" class.screen-only={not bench.is_cutting} tabindex="-1">
     <h2>"At the saw"</h2>
     if bench.chosen.job is some(job) {
+      <JobVerdict work={work}/>
       <Tools job={job}/>
+      <ol>
+        for i, tube in work.tubes key tube.note {
+          <TubeCard work={work} number={i + 1} tube={tube}/>
+        }
+      </ol>
     } else {
       <p class="muted">
         "Tell the page what you saw and how it rings, and it will say what to trim. "

@@ -75,6 +75,8 @@ view TubesDial() {
     "no set fits"
   } else if kept < count {
     "you dialed {count}"
+  } else if (bench.work?.tubes else []).any(tube => tube.stage == :needs_pipe) {
+    "short of pipe"
   } else {
     "all fit"
   }

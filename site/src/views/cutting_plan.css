@@ -33,6 +33,9 @@ li { break-inside: avoid }
   text-align: center;
 }
 
+/* This part of the piece is gone. */
+.sawn { background: #4a423c; color: #fff; text-decoration: line-through }
+
 /* A name is left out where it wouldn't fit its tube. These widths allow for a wide font. */
 @container (width < 1.7em) {
   .name { display: none }

@@ -30,11 +30,11 @@ fn row_for(hung: HungTube, work: Progress) -> Row {
       :needs_pipe => "needs pipe"
       :sawn(piece, _) => "{words.piece_name(piece)}, sawn"
     },
-    sawn: words.mm(work.saw_length(tube)),
+    sawn: if tube.is_sawn() { "done" } else { words.mm(work.saw_length(tube)) },
     length: words.mm(tube.length),
     hole: words.mm(hung.hole),
     cord: words.mm(hung.cord()),
-    hertz: "{pitch.in_hertz(tube.pitch).to_fixed(1)} Hz",
+    hertz: words.hertz(tube.pitch),
     tuning: words.cents(pitch.cents_above(tube.pitch, tube.note)),
   }
 }

@@ -1,9 +1,10 @@
 // Says whether the set fits as it's dialed, what was changed if not, and what would mend that.
 import ../bench
-import ../rules/design { most_pieces }
+import ../rules/design { PieceLength, most_pieces }
 import ../rules/music { fewest_tubes }
 import ../rules/pitch { name_of }
 import ../rules/plan { Plan, Wish, shortest_tube }
+import ../rules/progress { Progress }
 import ../rules/shortfall { is_too_small, missing_piece }
 import ./words { mm }
 
@@ -46,11 +47,30 @@ pub view Locked() {
 view Remedy() {
   length = missing_piece(bench.pipe, bench.wish) else return
 
+  <Offer length={length} gain="the set that you dialed"/>
+}
+
+pub view JobVerdict(work: Progress) {
+  live lacking =
+    work.tubes.filter(tube => tube.stage == :needs_pipe).map(tube => name_of(tube.note))
+
+  <div class="verdict" class.changed={not @lacking.is_empty()}>
+    <p id="verdict" role="status">
+      "{work.tubes.count(tube => tube.is_sawn())} of {work.tubes.size} tubes sawn."
+      if not @lacking.is_empty() { " There's no pipe left for {@lacking.join(", ")}." }
+    </p>
+    if not @lacking.is_empty() and work.missing_piece() is some(length) {
+      <Offer length={length} gain="every tube a place"/>
+    }
+  </div>
+}
+
+view Offer(length: PieceLength, gain: Str) {
   <p class="muted">
-    <span id="remedy">"One more piece of {mm(length)} would give the set that you dialed."</span>
-    if bench.chosen.stock.size < most_pieces {
+    <span id="remedy">"One more piece of {mm(length)} would give {gain}."</span>
+    if bench.stock.size < most_pieces {
       " "
-      <button class="link" on.click={bench.add_piece(length)}>"Add it"</button>
+      <button class="link screen-only" on.click={bench.add_piece(length)}>"Add it"</button>
     }
   </p>
 }

@@ -1,4 +1,5 @@
 // How the page writes its numbers and names.
+import ../rules/pitch { Millihertz }
 
 pub fn mm(length: Int) -> Text { "{length.with_commas()} mm" }
 
@@ -9,3 +10,5 @@ pub fn cents(above: Int) -> Text {
   if above == 0 { return "in tune" }
   "{above.abs()}¢ {if above > 0 { "sharp" } else { "flat" }}"
 }
+
+pub fn hertz(rung: Millihertz) -> Text { "{pitch.in_hertz(rung).to_fixed(1)} Hz" }

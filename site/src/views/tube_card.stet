@@ -1,0 +1,132 @@
+// One tube of a job: how it stands, what to do with it next, and the entries that it can take.
+import icons { Icon }
+import ../bench
+import ../garden
+import ../rules/entry
+import ../rules/job { Entry }
+import ../rules/pitch { name_of }
+import ../rules/plan { shortest_tube }
+import ../rules/progress { Progress, Refusal, Tube }
+import ./words { mm, piece_name }
+
+pub view TubeCard(work: Progress, number: Int, tube: Tube) {
+  live name = name_of(tube.note)
+  live tuning = words.cents(pitch.cents_above(tube.pitch, tube.note))
+
+  // This is kept here, since another tab's entry may replace the form that was refused.
+  var refusal: Text? = none
+
+  <li id="tube-{number}" class="card" tabindex="-1">
+    <div class="row">
+      <h3>"{number} · {@name}"</h3>
+      <Badge tube={tube}/>
+      <button
+        class="ghost icon end screen-only"
+        aria-label="Hear {@name}"
+        on.click={garden.tap(number)}
+      >
+        <Icon name={icons.volume_2}/>
+      </button>
+    </div>
+    <p class="state">"{state_of(tube)} It rings at {words.hertz(tube.pitch)}, {@tuning}."</p>
+    <p class="advice" role="status">{advice_for(work, tube)}</p>
+    <div class="entries screen-only">
+      if not tube.is_sawn() {
+        // The form starts over whenever the plan for this tube changes.
+        <SawForm key={advice_for(work, tube)} work={work} tube={tube} refusal={edit @refusal}/>
+      }
+      <Refused reason={@refusal}/>
+    </div>
+  </li>
+}
+
+view Badge(tube: Tube) {
+  match tube.stage {
+    :planned(_) => <span class="badge">"To saw"</span>
+    :needs_pipe => <span class="badge warning">"Needs pipe"</span>
+    :sawn(..) => <span class="badge success">"Sawn"</span>
+  }
+}
+
+fn state_of(tube: Tube) -> Text {
+  :sawn(piece, _) = tube.stage else return "It will be {mm(tube.length)}."
+  "It's {mm(tube.length)}, from {piece_name(piece)}."
+}
+
+fn advice_for(work: Progress, tube: Tube) -> Text {
+  match tube.stage {
+    :planned(piece) => "Saw {mm(work.saw_length(tube))} from {piece_name(piece)}."
+    :needs_pipe => "Find more pipe, and saw {mm(work.saw_length(tube))}."
+    :sawn(..) => match work.advice(tube) {
+      :trim_to(length) => "Trim it to {mm(length)}."
+      :right => "It's right."
+      :short_by(lacking) => "It's {mm(lacking)} too short."
+    }
+  }
+}
+
+view SawForm(work: Progress, tube: Tube, edit refusal: Text?) {
+  live name = name_of(tube.note)
+  var piece = likeliest_piece(work, tube)
+  var typed = "{work.saw_length(tube)}"
+
+  fn mark_sawn() {
+    @refusal = if entry.whole(@typed) is some(length) {
+      make(:sawn(tube.note, @piece, length))
+    } else {
+      "A length is in whole millimeters."
+    }
+  }
+
+  <form on.submit={mark_sawn()}>
+    <label class="whole">
+      "From piece"
+      <select aria-label="Piece for {@name}" value={edit @piece}>
+        for at, offered in work.pieces key at {
+          <option value={at}>"{piece_name(at)} · {mm(offered.left)} left"</option>
+        }
+      </select>
+    </label>
+    <label>
+      "Sawn length"
+      <span class="input">
+        <input aria-label="Sawn length of {@name}" inputmode="numeric" value={edit @typed}/>
+        <span>"mm"</span>
+      </span>
+    </label>
+    <button aria-label="Mark sawn: {@name}">"Mark sawn"</button>
+  </form>
+}
+
+// A tube that has no place starts with the piece that has most left.
+fn likeliest_piece(work: Progress, tube: Tube) -> Int {
+  if tube.stage is :planned(piece) { return piece }
+  List.filled_by(work.pieces.size, at => Int(at)).min_by(at => -work.pieces[at].left)
+    else panic("a job has pieces")
+}
+
+// It's beside the field, since a phone's keyboard would cover a toast.
+view Refused(reason: Text?) {
+  if reason is some(said) {
+    <p class="danger" role="alert">"That wasn't used. {said}"</p>
+  }
+}
+
+// Returns the reason, if the entry is refused.
+fn make(made: Entry) -> Text? {
+  bench.record(made) catch refusal { return reason_for(refusal) }
+  none
+}
+
+fn reason_for(refusal: Refusal) -> Text {
+  match refusal {
+    :too_short => "A tube under {mm(shortest_tube)} is too short to hang."
+    :more_than_piece(piece, left) =>
+      "{piece_name(piece)} has {mm(left)} left, which can't give that and the saw loss."
+    :more_than_tube(length) => "It's {mm(length)} now, and trimming can't make it longer."
+    :far_off(predicted) =>
+      "It's over half an octave from the {words.hertz(predicted)} that the test piece predicts, "
+        + "so the tuner probably caught an overtone."
+    :no_room | :out_of_date => "The job has changed in another tab."
+  }
+}
