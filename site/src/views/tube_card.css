@@ -15,3 +15,4 @@ form {
 form button { justify-self: stretch }
 input { min-width: 0; width: 100% }
 .whole { grid-column: 1 / -1 }
+.scrap { justify-self: start }

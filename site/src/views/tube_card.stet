@@ -1,13 +1,16 @@
 // One tube of a job: how it stands, what to do with it next, and the entries that it can take.
 import icons { Icon }
+import widgets/toasts
 import ../bench
 import ../garden
 import ../rules/entry
 import ../rules/job { Entry }
-import ../rules/pitch { name_of }
+import ../rules/pitch { Note, name_of }
 import ../rules/plan { shortest_tube }
 import ../rules/progress { Progress, Refusal, Tube }
 import ./words { mm, piece_name }
+
+const whole_millimeters = "A length is in whole millimeters."
 
 pub view TubeCard(work: Progress, number: Int, tube: Tube) {
   live name = name_of(tube.note)
@@ -31,7 +34,9 @@ pub view TubeCard(work: Progress, number: Int, tube: Tube) {
     <p class="state">"{state_of(tube)} It rings at {words.hertz(tube.pitch)}, {@tuning}."</p>
     <p class="advice" role="status">{advice_for(work, tube)}</p>
     <div class="entries screen-only">
-      if not tube.is_sawn() {
+      if tube.is_sawn() {
+        <TuningForms note={tube.note} refusal={edit @refusal}/>
+      } else {
         // The form starts over whenever the plan for this tube changes.
         <SawForm key={advice_for(work, tube)} work={work} tube={tube} refusal={edit @refusal}/>
       }
@@ -49,8 +54,9 @@ view Badge(tube: Tube) {
 }
 
 fn state_of(tube: Tube) -> Text {
-  :sawn(piece, _) = tube.stage else return "It will be {mm(tube.length)}."
-  "It's {mm(tube.length)}, from {piece_name(piece)}."
+  :sawn(piece, reading) = tube.stage else return "It will be {mm(tube.length)}."
+  measured = reading.map(it => ", and measured {it.hertz} Hz at {mm(it.length)}") else ""
+  "It's {mm(tube.length)}, from {piece_name(piece)}{measured}."
 }
 
 fn advice_for(work: Progress, tube: Tube) -> Text {
@@ -74,7 +80,7 @@ view SawForm(work: Progress, tube: Tube, edit refusal: Text?) {
     @refusal = if entry.whole(@typed) is some(length) {
       make(:sawn(tube.note, @piece, length))
     } else {
-      "A length is in whole millimeters."
+      whole_millimeters
     }
   }
 
@@ -87,13 +93,7 @@ view SawForm(work: Progress, tube: Tube, edit refusal: Text?) {
         }
       </select>
     </label>
-    <label>
-      "Sawn length"
-      <span class="input">
-        <input aria-label="Sawn length of {@name}" inputmode="numeric" value={edit @typed}/>
-        <span>"mm"</span>
-      </span>
-    </label>
+    <Field label="Sawn length" name={@name} unit="mm" typed={edit @typed}/>
     <button aria-label="Mark sawn: {@name}">"Mark sawn"</button>
   </form>
 }
@@ -103,6 +103,70 @@ fn likeliest_piece(work: Progress, tube: Tube) -> Int {
   if tube.stage is :planned(piece) { return piece }
   List.filled_by(work.pieces.size, at => Int(at)).min_by(at => -work.pieces[at].left)
     else panic("a job has pieces")
+}
+
+view TuningForms(note: Note, edit refusal: Text?) {
+  live name = name_of(note)
+  var hertz = ""
+  var length = ""
+
+  fn measure() {
+    @refusal = if entry.hundredths(@hertz) is some(measured) {
+      make(:measured(note, measured))
+    } else {
+      "A pitch is a number of hertz."
+    }
+
+    if @refusal is none { @hertz = "" }
+  }
+
+  fn trim() {
+    @refusal = if entry.whole(@length) is some(trimmed) {
+      make(:trimmed(note, trimmed))
+    } else {
+      whole_millimeters
+    }
+
+    if @refusal is none { @length = "" }
+  }
+
+  <form on.submit={measure()}>
+    <Field label="Measured pitch" name={@name} unit="Hz" typed={edit @hertz}/>
+    <button aria-label="Enter pitch of {@name}">"Enter pitch"</button>
+  </form>
+  <form on.submit={trim()}>
+    <Field label="Trimmed length" name={@name} unit="mm" typed={edit @length}/>
+    <button aria-label="Enter trim of {@name}">"Enter trim"</button>
+  </form>
+  <button class="ghost small scrap" aria-label="Scrap {@name}" on.click={@refusal = scrap(note)}>
+    <Icon name={icons.trash}/>"Scrap"
+  </button>
+}
+
+// Says what became of the tube, or returns the reason if it's refused.
+fn scrap(note: Note) -> Text? {
+  count = bench.stock.size
+  if make(:scrapped(note)) is some(reason) { return reason }
+  if bench.stock.get(count) is some(length) {
+    toasts.show(
+      "{name_of(note)} is scrapped, and is now piece {piece_name(count)}, of {mm(length)}."
+    )
+  } else {
+    said = "{name_of(note)} is scrapped and thrown away, since you already have 12 pieces."
+    toasts.show(said, kind: :warning, duration: 8s)
+  }
+
+  none
+}
+
+view Field(label: Str, name: Str, unit: Str, edit typed: Text) {
+  <label>
+    {label}
+    <span class="input">
+      <input aria-label="{label} of {name}" inputmode="decimal" value={edit @typed}/>
+      <span>{unit}</span>
+    </span>
+  </label>
 }
 
 // It's beside the field, since a phone's keyboard would cover a toast.

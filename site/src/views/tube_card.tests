@@ -70,3 +70,83 @@ test "a tab can't saw pipe, or a tube, that another has used without its hearing
   expect tab.stored(:local, "design") == json.encode(unheard)
   expect refusals(tab) == ["That wasn't used. {reason}"]
 }
+
+test "a tube that's cut long is measured and trimmed until it's right" {
+  tab = start_cutting(Design { allowance: 6 })
+  expect card(tab, 1) == ["It will be 657 mm. It rings at 349.2 Hz, in tune.", "Saw 663 mm from A."]
+  tab.click("Mark sawn: F4")
+  expect card(tab, 1)
+    == ["It's 663 mm, from A. It rings at 342.9 Hz, 32¢ flat.", "Trim it to 657 mm."]
+  enter(tab, "Measured pitch of F4", "953")
+  expect refusals(tab) == [
+    "That wasn't used. It's over half an octave from the 342.9 Hz that the test piece predicts, "
+      + "so the tuner probably caught an overtone.",
+  ]
+  enter(tab, "Measured pitch of F4", "346")
+  expect card(tab, 1) == [
+    "It's 663 mm, from A, and measured 346.00 Hz at 663 mm. It rings at 346.0 Hz, 16¢ flat.",
+    "Trim it to 660 mm.",
+  ]
+  expect refusals(tab) == [] and tab.value("Measured pitch of F4") == ""
+  enter(tab, "Trimmed length of F4", "660")
+  expect card(tab, 1) == [
+    "It's 660 mm, from A, and measured 346.00 Hz at 663 mm. It rings at 349.2 Hz, in tune.",
+    "It's right.",
+  ]
+  enter(tab, "Trimmed length of F4", "661")
+  expect refusals(tab) == ["That wasn't used. It's 660 mm now, and trimming can't make it longer."]
+  expect ["Saw at", "Length", "Hole"].map(it => column(tab, it)[0]) == ["done", "660 mm", "148 mm"]
+  expect tab.texts(css("#unrolled .tube-length"))[0] == "660"
+  expect accounts(tab)[1] == "Sawn: 663 + 2 to the saw, 1,135 mm left"
+  expect column(tab, "Pitch")[..2] == ["349.2 Hz", "440.4 Hz"]
+}
+
+test "a tube that's too short is scrapped, and Undo takes that back after a reload" {
+  tab = start_cutting()
+  first_plan = accounts(tab) + column(tab, "From")
+  saw(tab, "F4", 567)
+  expect card(tab, 1)[1] == "It's 90 mm too short."
+  tab.click("Scrap F4")
+  expect tab.is_visible("F4 is scrapped, and is now piece D, of 567 mm.")
+  expect accounts(tab)[1] == "Sawn: 567 + 2 to the saw, 1,231 mm left"
+  expect tab.texts(css(".sums b"))[3..] == ["D · 567 mm"]
+  expect column(tab, "From").all(piece => piece.size == 1)
+  tab.reload()
+  tab.click("Undo")
+  expect tab.count(css(".sums b")) == 3 and card(tab, 1)[0].starts_with("It's 567 mm, from A.")
+  tab.click("Undo")
+  expect accounts(tab) + column(tab, "From") == first_plan and tab.is_disabled("Undo")
+}
+
+test "with 12 pieces, a scrapped tube is thrown away, and the page says so" {
+  tab = start_cutting(Design { stock: List.filled(12, design.PieceLength(700)) })
+  tab.click("Mark sawn: F4")
+  tab.click("Scrap F4")
+  expect tab.is_visible("F4 is scrapped and thrown away, since you already have 12 pieces.")
+  expect tab.count(css(".sums b")) == 12 and card(tab, 1)[1] == "Saw 657 mm from G."
+}
+
+test "a tube that needs pipe keeps its note, and the piece that's offered gives it a place" {
+  tab = start_cutting(Design { stock: [3201] })
+  tab.click("Mark sawn: A4")
+  saw(tab, "F4", 640)
+  tab.click("Scrap F4")
+  expect accounts(tab) == [
+    "A · 3,201 mm",
+    "Sawn: 585 + 640 + 4 to the saw, 1,972 mm left",
+    "To saw: 657 + 537 + 507 + 6 to the saw, 265 mm to spare",
+    "B · 640 mm",
+    "To saw: 465 + 2 to the saw, 173 mm to spare",
+  ]
+  expect column(tab, "From") == ["A", "A, sawn", "A", "A", "B", "needs pipe"]
+  expect card(tab, 6)
+    == ["It will be 438 mm. It rings at 785.6 Hz, 4¢ sharp.", "Find more pipe, and saw 438 mm."]
+  expect tab.texts(css("#verdict, #remedy")) == [
+    "1 of 6 tubes sawn. There's no pipe left for G5.",
+    "One more piece of 440 mm would give every tube a place.",
+  ]
+  expect tab.texts(css("#count-dial :is(strong, small)")) == ["6", "short of pipe"]
+  tab.click("Add it")
+  expect column(tab, "From") == ["A", "A, sawn", "A", "A", "B", "C"]
+    and not tab.is_visible("Add it")
+}
