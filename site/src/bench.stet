@@ -76,3 +76,12 @@ pub fn start_cutting() { @saved.change(it => it.start_cutting()) }
 pub fn record(entry: Entry) { @saved.change(it => it.enter(entry)) }
 
 pub fn undo() { @saved.change(it => it.undo()) }
+
+// Returns false, and changes nothing, if there's no room to keep a job that has cuts.
+pub fn back_to_dials(with_tubes: Bool) -> Bool {
+  @saved.read_again()
+  unlocked = @chosen.after_job(with_tubes)
+  if @work?.has_cuts() else false { return switch_to(unlocked) }
+  @saved.set(unlocked)
+  true
+}

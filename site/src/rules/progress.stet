@@ -1,5 +1,5 @@
 // How far the cutting of a plan has got. The page shows and plays this, even before the first cut.
-import ./design { PieceLength, most_pieces }
+import ./design { PieceLength, Stock, most_pieces }
 import ./packing
 import ./pitch { Hundredths, Millihertz, Note, TestPiece }
 import ./placing
@@ -120,6 +120,21 @@ pub fn Tube.is_sawn(self) -> Bool { @stage is :sawn(..) }
 // The shortest extra piece with which all the unsawn tubes could be cut.
 pub fn Progress.missing_piece(self) -> PieceLength? {
   shortfall.shortest_extra(needs_of(@tubes, @plan.pipe), @pieces.map(piece => piece.left))
+}
+
+// This counts a tube that she has since scrapped.
+pub fn Progress.has_cuts(self) -> Bool { @pieces.any(piece => not piece.cuts.is_empty()) }
+
+// The pipe that she'd take back to the dials.
+pub fn Progress.leftovers(self, with_tubes: Bool) -> Stock {
+  var lengths = @pieces.map(piece => Int(piece.left)).filter(left => left > 0)
+  if with_tubes {
+    lengths += @tubes.filter(tube => tube.is_sawn()).map(tube => tube.length)
+  }
+
+  lengths.sort_by(length => -length)
+  lengths.truncate(most_pieces)
+  Stock(lengths.map(length => PieceLength(length)))
 }
 
 pub fn Progress.advice(self, tube: Tube) -> Advice {

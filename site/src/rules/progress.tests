@@ -173,3 +173,13 @@ test "a tube can be measured far outside a test piece's ranges" {
   fat.measure(fat.tubes[0].note, 19_000_000.00)
   expect lowest(fat) == (19_000_000_000, :short_by(10_699))
 }
+
+test "her leftovers are longest first, 12 at most, and none empty" {
+  var work = started(Design { stock: [100, 659, 587] + List.filled(9, PieceLength(550)) })
+  work.saw(f4, 1, 657)
+  work.saw(a4, 2, 585)
+  work.saw(72, 3, 540)
+  work.trim(72, 537)
+  expect work.leftovers(false) == List.filled(8, PieceLength(550)) + [100, 8]
+  expect work.leftovers(true) == [657, 585] + List.filled(8, PieceLength(550)) + [537, 100]
+}

@@ -1,5 +1,7 @@
 // Starts a job, and follows it from the first cut to a tuned set.
 import icons { Icon }
+import widgets/dialog
+import widgets/toasts
 import ../bench
 import ../rules/job { Entry, Job }
 import ../rules/pitch { name_of }
@@ -13,7 +15,7 @@ pub view AtTheSaw(work: Progress) {
     <h2>"At the saw"</h2>
     if bench.chosen.job is some(job) {
       <JobVerdict work={work}/>
-      <Tools job={job}/>
+      <Tools work={work} job={job}/>
       <ol>
         for i, tube in work.tubes key tube.note {
           <TubeCard work={work} number={i + 1} tube={tube}/>
@@ -31,20 +33,58 @@ pub view AtTheSaw(work: Progress) {
   </section>
 }
 
-view Tools(job: Job) {
+view Tools(work: Progress, job: Job) {
+  var is_leaving = false
+
   // There's no redo, so the second half of a double click mustn't take another entry.
   fn undo(event: PointerEvent) {
     if event.click_count <= 1 { bench.undo() }
+  }
+
+  fn leave(with_tubes: Bool) {
+    @is_leaving = false
+    if not bench.back_to_dials(with_tubes) {
+      said = "Nothing was changed, since there's no room to keep this job."
+      toasts.show(said, kind: :error, duration: 8s)
+    }
   }
 
   <div class="row screen-only">
     <button disabled={job.entries.is_empty()} on.click={undo(event)}>
       <Icon name={icons.undo_2}/>"Undo"
     </button>
+    <button on.click={if work.has_cuts() { @is_leaving = true } else { leave(false) }}>
+      "Back to the dials"
+    </button>
     if job.entries.last() is some(last) {
       <small id="last-entry" class="muted" role="status">"Last entry: {describe(last)}."</small>
     }
   </div>
+  if @is_leaving {
+    <LeaveDialog work={work} on.leave={leave(value)} on.close={@is_leaving = false}/>
+  }
+}
+
+view LeaveDialog(work: Progress, on.leave: Bool, on.close) {
+  var with_tubes = false
+  live stock = work.leftovers(@with_tubes).map(length => mm(length))
+
+  <dialog.Dialog aria-label="Go back to the dials?" on.close={on.close()}>
+    <form on.submit={on.leave(@with_tubes)}>
+      <h2>"Go back to the dials?"</h2>
+      <p>"This job goes to Set aside, and a new set grows from the pipe that's left."</p>
+      if work.tubes.any(tube => tube.is_sawn()) {
+        <label><input type="checkbox" checked={edit @with_tubes}/>"Use the sawn tubes too"</label>
+      }
+      <p id="leftovers" class="muted">
+        if @stock.is_empty() { "You'll have no pipe." } else { "You'll have {@stock.join(", ")}." }
+      </p>
+      <footer>
+        <button type="button" on.click={on.close()}>"Keep cutting"</button>
+        <button class="primary">"Set the job aside"</button>
+      </footer>
+    </form>
+  </dialog.Dialog>
 }
 
 fn describe(entry: Entry) -> Text {

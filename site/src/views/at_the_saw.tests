@@ -1,6 +1,6 @@
 import json
 import test_tabs { BrowserTab, css, open_tab }
-import ../helpers { column, enter, start_cutting }
+import ../helpers { accounts, column, enter, saw, start_cutting }
 import ../rules/design { Design }
 
 with test_tabs
@@ -60,4 +60,83 @@ test "a job takes no thirteenth piece" {
   tab = start_cutting(Design { stock: List.filled(11, design.PieceLength(700)) })
   enter(tab, "Length of another piece", "700")
   expect tab.count(css(".piece")) == 12 and not tab.is_visible("Add piece")
+}
+
+fn short_of_pipe() -> BrowserTab {
+  tab = start_cutting(Design { stock: [3201] })
+  tab.click("Mark sawn: A4")
+  saw(tab, "F4", 640)
+  tab.click("Scrap F4")
+  tab
+}
+
+fn job_shown(tab: BrowserTab) -> List<Text> { accounts(tab) + tab.texts(css("#job")) }
+
+test "Back to the dials grows a set from what's left, and the job comes back as it was" {
+  (with_tubes, stock, lowest) = each(
+    (true, "1,972 mm, 640 mm, 585 mm", ("1 · F♯4", "638 mm")),
+    (false, "1,972 mm, 640 mm", ("1 · D5", "507 mm")),
+  )
+
+  tab = short_of_pipe()
+  before = job_shown(tab)
+  tab.click("Back to the dials")
+  if with_tubes { tab.click("Use the sawn tubes too") }
+  expect tab.is_visible("You'll have {stock}.")
+  tab.click("Set the job aside")
+  expect tab.texts(css(".sums b")).map(piece => Text(piece[5..])).join(", ") == stock
+  expect not tab.is_disabled("Mood")
+  expect (column(tab, "Tube")[0], column(tab, "Length")[0]) == lowest
+  expect column(tab, "Tube").size == 6
+  expect tab.has_text(css("#shelf li"), "Serene, Major pentatonic, 1 of 6 tubes sawn")
+  tab.reload()
+  tab.click("Bring back design 1")
+  expect job_shown(tab) == before and tab.is_disabled("Mood")
+}
+
+test "with nothing sawn, Back to the dials only unlocks them, and keeps a piece that she added" {
+  tab = start_cutting(Design { stock: [900, 3000] })
+  enter(tab, "Length of another piece", "1000")
+  tab.click("Mark sawn: F4")
+  tab.click("Undo")
+  tab.click("Back to the dials")
+  expect tab.stored(:local, "design") == json.encode(Design { stock: [900, 3000, 1000] })
+  expect not tab.is_disabled("Mood") and not tab.is_visible("Set aside")
+}
+
+test "a job whose only tube was scrapped is set aside too, and its saw loss stays lost" {
+  tab = start_cutting()
+  saw(tab, "F4", 567)
+  tab.click("Scrap F4")
+  tab.click("Back to the dials")
+  expect not tab.is_visible("Use the sawn tubes too")
+  tab.click("Set the job aside")
+  expect tab.texts(css(".sums b")) == ["A · 1,231 mm", "B · 1,200 mm", "C · 900 mm", "D · 567 mm"]
+  expect tab.is_visible("Set aside")
+}
+
+test "if she thinks again, or the job can't be kept, nothing changes" {
+  tab = short_of_pipe()
+  before = job_shown(tab)
+  tab.click("Back to the dials")
+  tab.click("Keep cutting")
+  expect job_shown(tab) == before
+  tab.set_storage_full(true)
+  tab.click("Back to the dials")
+  tab.click("Set the job aside")
+  expect tab.is_visible("Nothing was changed, since there's no room to keep this job.")
+  expect job_shown(tab) == before and not tab.is_visible("Set aside")
+  tab.reload()
+  expect job_shown(tab) == before and not tab.is_visible("Set aside")
+}
+
+test "a cut that this tab hasn't heard of isn't lost by going back to the dials" {
+  tab = start_cutting()
+  var unheard = Design {}
+  unheard.start_cutting()
+  unheard.enter(:sawn(65, 0, 657))
+  tab.store(:local, "design", json.encode(unheard), is_heard: false)
+  tab.click("Back to the dials")
+  expect tab.stored(:local, "shelf") == json.encode([unheard])
+  expect tab.texts(css(".sums b")) == ["A · 1,200 mm", "B · 1,141 mm", "C · 900 mm"]
 }

@@ -1,4 +1,5 @@
-// The designs that made way for a link's. Each stays until she brings it back or discards it.
+// The designs that made way for a link's, and the jobs that she left. Each stays until she brings
+// it back or discards it.
 import widgets/dialog
 import ../bench
 import ../rules/design { Design }
@@ -51,7 +52,14 @@ action ask_to_discard(kept: Design) {
   }
 }
 
-fn notes_of(kept: Design) -> Text { "{kept.mood.label}, {kept.scale.label}, {kept.count} tubes" }
+fn notes_of(kept: Design) -> Text {
+  chime = "{kept.mood.label}, {kept.scale.label}"
+  if kept.job is not none and kept.progress() is some(work) {
+    return "{chime}, {work.tubes.count(tube => tube.is_sawn())} of {work.tubes.size} tubes sawn"
+  }
+
+  "{chime}, {kept.count} tubes"
+}
 
 fn pipe_of(kept: Design) -> Text {
   "{mm(kept.stock.sum())} of pipe, of which {mm(kept.test_length)} rings at {kept.test_hertz} Hz"
