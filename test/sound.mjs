@@ -92,6 +92,14 @@ for (const [note, length] of Object.entries(lengths)) {
   });
 }
 
+test("a tube that's measured and then trimmed has the pitch of its own measurement", async () => {
+  const entries = [{ sawn: [69, 0, 580] }, { measured: [69, 425] }, { trimmed: [69, 572] }];
+  const job = { notes: [69, 73, 76, 81, 85, 88, 90, 93], entries };
+  const { both } = await record({ ...design, job }, [0, "Hear A4"]);
+  const hertz = 425 * (580 / 572) ** 2;
+  assertBetween(hertz - 0.02, tones(both, recording.sampleRate)[0], hertz + 0.02);
+});
+
 for (const [metal, fade] of [["aluminum", 2.6], ["copper", 1.3], ["brass", 2.1], ["steel", 1.8]]) {
   test(`${metal} sounds as soon as it's struck, and falls to 37% in ${fade} seconds`, async () => {
     const { both } = await record({ ...design, metal }, [0, "Ring A4"]);

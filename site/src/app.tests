@@ -1,6 +1,6 @@
 import json
 import test_tabs { BrowserTab, css, open_tab }
-import ./helpers { column, enter, fanfare, open_with }
+import ./helpers { card, column, enter, fanfare, open_with, saw, start_cutting, tune_f4 }
 import ./rules/design { Design }
 
 with test_tabs
@@ -76,5 +76,81 @@ test "random use never breaks the page" {
   set_time_limit(120s)
   tab = open_tab("/")
   tab.set_frame_rate(2)
+  tab.run_random_steps(60)
+}
+
+test "a job's printout says what's sawn and right, and what's still to saw, and has no controls" {
+  tab = open_tab("/")
+  tune_f4(tab)
+  controls = ["Undo", "Back to the dials", "Scrap F4", "Mark sawn: A4", "Hear F4"]
+  expect controls.all(it => tab.is_visible(it))
+  tab.set_printing(true)
+  expect not controls.any(it => tab.is_visible(it))
+  expect tab.texts(css("#job .badge")) == ["Sawn", "To saw", "To saw", "To saw", "To saw", "To saw"]
+  expect tab.is_visible("It's right.") and tab.is_visible("Saw 591 mm from A.")
+  expect tab.is_visible("Sawn: 663 + 2 to the saw, 1,135 mm left")
+  expect tab.texts(css(".print-only"))[0].ends_with("Each tube is cut long by 6 mm, to be trimmed.")
+}
+
+fn fits_phone(tab: BrowserTab) -> Bool {
+  boxes = tab.bounding_boxes(css("#job :is(.input, label, select, button, .state, .advice)"))
+  boxes.all(box => box.x >= 0.0 and box.width >= 24.0 and box.x + box.width <= 375.0)
+    and not ["html", ".tubes", "#job li"].any(it => tab.overflows_horizontally(css(it)))
+}
+
+test "on a phone, every entry can be made and every tube's advice read, with no sideways scrolling" {
+  set_time_limit(120s)
+  tab = open_tab("/")
+  tab.resize(375, 700)
+  tune_f4(tab)
+  expect card(tab, 1)[1] == "It's right." and fits_phone(tab)
+  tab.type("Piece for A4", "C · 900 mm left")
+  saw(tab, "A4", 899)
+  expect fits_phone(tab)
+  saw(tab, "A4", 898)
+  tab.click("Scrap F4")
+  enter(tab, "Length of another piece", "500")
+  expect tab.count(css(".piece")) == 5 and fits_phone(tab)
+  tab.click("Undo")
+  tab.click("Back to the dials")
+  expect fits_phone(tab)
+  tab.click("Set the job aside")
+  expect tab.is_visible("Bring back design 1") and not tab.overflows_horizontally(css("html"))
+}
+
+test "a job with the longest and the shortest tubes fits a phone" {
+  tab = start_cutting(Design { stock: [12_000, 900], size: 35, count: 8, allowance: 20 })
+  tab.resize(375, 700)
+  saw(tab, "D♯3", 80)
+  saw(tab, "C♯3", 11_900)
+  expect column(tab, "From").has("needs pipe") and fits_phone(tab)
+}
+
+test "a double click on a job's button saves just what one click does" {
+  set_time_limit(5m)
+  tab = start_cutting(Design { stock: [3201] })
+  saw(tab, "F4", 700)
+  job = tab.stored(:local, "design") else panic("it's saved")
+  buttons = ["Mark sawn: A4", "Enter pitch of F4", "Enter trim of F4", "Scrap F4", "Add it", "Undo"]
+  for button in buttons {
+    var saved = List<Text?>()
+    for is_double in [false, true] {
+      tab.store(:local, "design", job)
+      tab.reload()
+      tab.type("Measured pitch of F4", "310")
+      tab.type("Trimmed length of F4", "690")
+      if is_double { tab.double_click(button) } else { tab.click(button) }
+      saved.push(tab.stored(:local, "design"))
+    }
+
+    expect saved[0] != job and saved[1] == saved[0]
+  }
+}
+
+test "random use never breaks a job" {
+  set_time_limit(120s)
+  tab = open_tab("/")
+  tab.set_frame_rate(2)
+  tune_f4(tab)
   tab.run_random_steps(60)
 }

@@ -150,3 +150,11 @@ test "a link that takes the place of a design that can't be read says so" {
   wait(1m)
   expect tab.is_visible("This chime is from the link. Your saved design couldn't be read.")
 }
+
+test "a job that's impossible gives the sample and the notice" {
+  job = `{"notes":[65,69,72,74,77,79],"entries":[{"sawn":[69,2,898]}]}`
+  tab = open_saved("design", `{"job":JOB}`.replace("JOB", job))
+  expect notices(tab) == [] and column(tab, "From")[1] == "C, sawn"
+  reload_with(tab, "design", `{"job":JOB}`.replace("JOB", job.replace("898", "899")))
+  expect notices(tab) == [design_notice] and tab.is_visible("Start cutting")
+}

@@ -1,5 +1,5 @@
 import test_tabs { BrowserTab, css, wait }
-import ./helpers { fanfare, open_with }
+import ./helpers { fanfare, open_with, saw, start_cutting }
 import ./rules/design { Design }
 
 with test_tabs
@@ -58,4 +58,14 @@ test "the air starts still for someone who wants less motion" {
   tab.set_reduced_motion(true)
   tab.visit("/")
   expect tab.is_visible("Still")
+}
+
+test "a sawn tube is drawn at its present length" {
+  tab = start_cutting(Design { ..fanfare, stock: [9000] })
+  tab.set_frame_rate(10)
+  tab.type("Breeze", "0")
+  saw(tab, "E5", 800)
+  wait(2s)
+  lengths = drawn_lengths(tab).sorted()
+  expect (lengths[3] / lengths[0]).is_near(800.0 / 400.0, 0.03)
 }

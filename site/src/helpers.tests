@@ -50,3 +50,14 @@ pub fn card(tab: BrowserTab, number: Int) -> List<Text> {
 
 // What the cutting plan says of each piece.
 pub fn accounts(tab: BrowserTab) -> List<Text> { tab.texts(css(".sums > *")) }
+
+// F4 is sawn at 663 mm, measured at 346 Hz and trimmed to 660 mm, all by the page's buttons.
+pub fn tune_f4(tab: BrowserTab) {
+  enter(tab, "Cut long by", "6")
+  tab.click("Start cutting")
+  tab.click("Mark sawn: F4")
+  tab.type("Measured pitch of F4", "346")
+  tab.click("Enter pitch of F4")
+  tab.type("Trimmed length of F4", "660")
+  tab.click("Enter trim of F4")
+}

@@ -1,7 +1,8 @@
 import random
-import test_tabs { BrowserTab, open_tab, wait }
-import ./helpers { column, enter, fanfare, open_with }
+import test_tabs { BrowserTab, css, open_tab, wait }
+import ./helpers { accounts, column, enter, fanfare, open_with, tune_f4 }
 import ./rules/helpers as rule_helpers { made_possible }
+import ./rules/job { Job }
 
 with test_tabs
 
@@ -151,4 +152,32 @@ test "a link can't carry what the form would turn down" {
   )
 
   expect read(codec.base64_url(text)) is none
+}
+
+test "a link opens the same job in another browser, where its entries can be undone" {
+  tab = open_tab("/")
+  tune_f4(tab)
+  friend = open_tab(copied_address(tab), browser: "friend")
+  expect accounts(friend) == accounts(tab) and friend.texts(css("#job")) == tab.texts(css("#job"))
+  expect column(friend, "Pitch")[0] == "349.2 Hz"
+  friend.click("Undo")
+  expect column(friend, "Pitch")[0] == "346.0 Hz"
+}
+
+test "a link sets her job aside, even one on the sample" {
+  tab = open_tab("/")
+  tab.click("Start cutting")
+  tab.click("Mark sawn: F4")
+  tab.visit("/{query_for(fanfare)}")
+  expect not tab.is_disabled("Mood")
+  tab.click(bring_back)
+  expect column(tab, "From")[0] == "A, sawn"
+}
+
+test "a link whose job is impossible is damaged, though its checksum is right" {
+  tab = open_with(fanfare)
+  job = Job { notes: [65, 69, 72, 74, 77, 79], entries: [:sawn(69, 2, 899)] }
+  tab.visit("/{query_for(Design { job })}")
+  expect tab.is_visible("That link is damaged, so its chime couldn't be opened.")
+  expect column(tab, "Length")[0] == "566 mm"
 }

@@ -1,5 +1,5 @@
-import test_tabs { css, wait }
-import ./helpers { column, enter, fanfare, open_with }
+import test_tabs { css, open_tab, wait }
+import ./helpers { column, enter, fanfare, open_with, saw, start_cutting, tune_f4 }
 import ./rules/design { Design }
 
 type Ear {}
@@ -215,4 +215,35 @@ test "a real browser takes all of the sounds" with test_tabs {
   tab.click("Hush")
   tab.click("Ring A5")
   expect tab.browser_messages().is_empty()
+}
+
+test "a sawn tube is heard as it now is, after each entry and each Undo"
+    with test_tabs, Speaker = Ear {} {
+  tab = open_tab("/")
+  tune_f4(tab)
+  tab.click("Ring A4")
+  for _ in 0..3 {
+    tab.click("Hear F4")
+    tab.click("Undo")
+  }
+
+  tab.click("Ring F4")
+
+  // A4 is unsawn. F4 is trimmed, then only measured, then only sawn, and then unsawn.
+  expect heard() == [440_412, 349_152, 346_000, 342_881, 349_172]
+}
+
+test "the breeze rings every tube of a job, including one that needs pipe"
+    with test_tabs, Speaker = Ear {} {
+  tab = start_cutting(Design { stock: [3201] })
+  tab.set_frame_rate(10)
+  saw(tab, "A4", 600)
+  expect column(tab, "From")[5] == "needs pipe"
+  tab.type("Breeze", "4")
+  tab.click("Hear it in the breeze")
+  wait(2s)
+  count = heard().size
+  wait(20s)
+  lengths = [657, 600, 537, 507, 465, 438]
+  expect Set.of(heard()[count..]) == Set.of(lengths.map(it => 942_000 * 400 * 400 / (it * it)))
 }

@@ -17,6 +17,7 @@ pub view CuttingPlan(work: Progress, chime: Hanging) {
       "Measure each tube from the last cut, and saw on the far side of the line. The hole is "
       "measured from the tube's top, and the cord from the disc's underside to the hole. "
       "Tuning is in cents, of which a semitone has 100."
+      if bench.is_cutting { " A hole moves as its tube is trimmed, so tune before you drill." }
     </p>
   </section>
 }

@@ -12,7 +12,8 @@ form {
   align-items: end;
 }
 
-form button { justify-self: stretch }
+form > * { margin: 0 }
+form button { place-self: end stretch }
 input { min-width: 0; width: 100% }
 .whole { grid-column: 1 / -1 }
 .scrap { justify-self: start }

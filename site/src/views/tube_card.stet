@@ -41,6 +41,11 @@ pub view TubeCard(work: Progress, number: Int, tube: Tube) {
         <SawForm key={advice_for(work, tube)} work={work} tube={tube} refusal={edit @refusal}/>
       }
       <Refused reason={@refusal}/>
+      if tube.is_sawn() {
+        <button class="ghost scrap" aria-label="Scrap {@name}" on.click={@refusal = scrap(tube.note)}>
+          <Icon name={icons.trash}/>"Scrap"
+        </button>
+      }
     </div>
   </li>
 }
@@ -138,9 +143,6 @@ view TuningForms(note: Note, edit refusal: Text?) {
     <Field label="Trimmed length" name={@name} unit="mm" typed={edit @length}/>
     <button aria-label="Enter trim of {@name}">"Enter trim"</button>
   </form>
-  <button class="ghost small scrap" aria-label="Scrap {@name}" on.click={@refusal = scrap(note)}>
-    <Icon name={icons.trash}/>"Scrap"
-  </button>
 }
 
 // Says what became of the tube, or returns the reason if it's refused.
