@@ -137,13 +137,18 @@ pub fn Design.undo(edit self) {
   if edit @job is some(job) { _ = job.entries.pop() }
 }
 
-// The design that she goes back to the dials with. If nothing was sawn, its pieces keep their letters.
+// The design that she goes back to the dials with. If nothing was sawn, its pieces keep their
+// letters.
 pub fn Design.after_job(self, with_tubes: Bool) -> Design {
   claim result == Design { ..self, stock: result.stock, job: none }
 
   work = @progress() else return Design { ..self, job: none }
   listed = Stock(work.pieces.map(piece => PieceLength(piece.whole)))
-  Design { ..self, stock: if work.has_cuts() { work.leftovers(with_tubes) } else { listed }, job: none }
+  Design {
+    ..self,
+    stock: if work.has_cuts() { work.leftovers(with_tubes) } else { listed },
+    job: none,
+  }
 }
 
 pub fn Design.pipe(self) -> Pipe {

@@ -38,7 +38,28 @@ pub fn Job.replay(self, grown: Plan) -> Progress? {
   work
 }
 
+spec fn Entry.is_about(self, tube: Note) -> Bool {
+  match self {
+    :sawn(note, _, _) | :measured(note, _) | :trimmed(note, _) | :scrapped(note) => note == tube
+    :added(_) => false
+  }
+}
+
 pub fn Entry.apply(self, edit work: Progress) {
+  claim work.plan == old work.plan
+  claim if fails { work == old work }
+
+  // A sawn tube changes only by an entry about its own note.
+  claim every i, tube in old work.tubes {
+    if tube.is_sawn() and not @is_about(tube.note) { work.tubes[i] == tube }
+  }
+
+  // No piece is forgotten, or gets back pipe that it has lost.
+  claim work.pieces.size >= old work.pieces.size
+  claim every i, piece in old work.pieces {
+    work.pieces[i].whole == piece.whole and work.pieces[i].left <= piece.left
+  }
+
   match self {
     :sawn(note, piece, length) => work.saw(note, piece, length)
     :measured(note, hertz) => work.measure(note, hertz)

@@ -45,14 +45,7 @@ pub fn TestPiece.pitch_at(self, length: Int) -> Millihertz {
   require length > 0
   claim result * (length * length) <= @measured() < (result + 1) * (length * length)
 
-  at_length(@constant(), length)
-}
-
-pub fn at_length(constant: Int, length: Int) -> Millihertz {
-  require constant >= 0 and length > 0
-  claim result * (length * length) <= constant < (result + 1) * (length * length)
-
-  constant / (length * length)
+  @constant() / (length * length)
 }
 
 // Half a millimeter more would be flat, and half a millimeter less wouldn't.
@@ -93,7 +86,9 @@ pub fn TestPiece.is_near(self, hertz: Hundredths, length: Int) -> Bool {
 
   expected = i128(@constant())
   heard = 10 * i128(hertz.units) * length * length
-  0 < heard <= 2 * expected
-    and heard * heard <= 2 * expected * expected
-    and expected * expected <= 2 * heard * heard
+  prove heard == found and expected == @measured() and expected > 0
+
+  // This keeps the squares below from overflowing.
+  if not (0 < heard <= 2 * expected) { return false }
+  heard * heard <= 2 * expected * expected and expected * expected <= 2 * heard * heard
 }

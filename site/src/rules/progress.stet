@@ -14,7 +14,7 @@ pub data Piece { whole: Size, cuts: List<Sawn> = [], left: Size }
 
 // A tube's pitch as she measured it, and the length that it had then. It's free of a test piece's
 // ranges, since a sawn tube can be far longer, or ring far higher.
-pub data Reading { length: Int, hertz: Hundredths }
+pub data Reading { length: Int, hertz: Hundredths } where hertz > 0.00
 
 // A piece is known by its position in the list.
 pub type Stage = planned(piece: Int) | needs_pipe | sawn(piece: Int, reading: Reading?)
@@ -79,7 +79,8 @@ spec fn planned_from(tubes: [Tube], piece: Int, pipe: Pipe) -> Int {
 }
 
 pub fn Progress.new(grown: Plan) -> Progress {
-  claim result.plan == grown and result.pieces.map(piece => piece.left) == grown.pipe.stock
+  claim result.plan == grown and result.pieces.size == grown.pipe.stock.size
+  claim every at, whole in grown.pipe.stock { result.pieces[at] == Piece { whole, left: whole } }
   claim every i, tube in grown.tubes {
     result.tubes[i] == Tube {
       note: tube.note,
@@ -127,6 +128,14 @@ pub fn Progress.has_cuts(self) -> Bool { @pieces.any(piece => not piece.cuts.is_
 
 // The pipe that she'd take back to the dials.
 pub fn Progress.leftovers(self, with_tubes: Bool) -> Stock {
+  // Each is pipe that she really has, and the longest is first.
+  claim every length in result {
+    (any piece in @pieces { piece.left == length })
+      or (with_tubes and any tube in @tubes { tube.is_sawn() and tube.length == length })
+  }
+
+  claim every i in 1..result.size { result[i - 1] >= result[i] }
+
   var lengths = @pieces.map(piece => Int(piece.left)).filter(left => left > 0)
   if with_tubes {
     lengths += @tubes.filter(tube => tube.is_sawn()).map(tube => tube.length)
@@ -138,14 +147,26 @@ pub fn Progress.leftovers(self, with_tubes: Bool) -> Stock {
 }
 
 pub fn Progress.advice(self, tube: Tube) -> Advice {
-  right = @right_length(tube)
+  // The right length is the nearest whole millimeter for the note, and at least 80.
+  spec wanted = match result {
+    :trim_to(length) => length
+    :right => tube.length
+    :short_by(lacking) => tube.length + lacking
+  }
+
+  claim any nearest: Int {
+    pitch.is_nearest(tube.measured(@plan.pipe.test_piece), nearest, pitch.of_note(tube.note))
+      and wanted == max(nearest, 80)
+  }
+
+  // She's never told to trim a tube that it wouldn't shorten, or that a long one is too short.
+  claim if result is :trim_to(length) { 80 <= length < tube.length }
+  claim if result is :short_by(lacking) { lacking > 0 }
+
+  constant = constant_of(tube.stage, @plan.pipe.test_piece)
+  right = max(pitch.nearest_length(constant, pitch.of_note(tube.note)), shortest_tube)
   if tube.length > right { return :trim_to(right) }
   if tube.length < right { :short_by(right - tube.length) } else { :right }
-}
-
-fn Progress.right_length(self, tube: Tube) -> Int {
-  constant = constant_of(tube.stage, @plan.pipe.test_piece)
-  max(pitch.nearest_length(constant, pitch.of_note(tube.note)), shortest_tube)
 }
 
 fn constant_of(stage: Stage, test_piece: TestPiece) -> Int {
@@ -154,14 +175,37 @@ fn constant_of(stage: Stage, test_piece: TestPiece) -> Int {
 }
 
 fn tube_of(note: Note, length: Int, stage: Stage, test_piece: TestPiece) -> Tube {
-  Tube { note, length, pitch: pitch.at_length(constant_of(stage, test_piece), length), stage }
+  claim result.note == note and result.length == length and result.stage == stage
+  claim result.rings_true(test_piece)
+
+  Tube { note, length, pitch: constant_of(stage, test_piece) / (length * length), stage }
 }
 
 fn Progress.position_of(self, note: Note) -> Int {
   @tubes.find_where(tube => tube.note == note) else fail Refusal.out_of_date
 }
 
+// What an entry about a note finds. A set's notes are all different.
+spec fn Progress.tube_for(self, note: Note) -> Tube? {
+  @tubes.find_where(tube => tube.note == note).map(at => @tubes[at])
+}
+
 pub fn Progress.saw(edit self, note: Note, piece: Int, length: Int) {
+  claim succeeds
+    == (old @tube_for(note) is some(tube)
+      and not tube.is_sawn()
+      and 0 <= piece < old @pieces.size
+      and 80 <= length <= old @pieces[piece].left - @plan.pipe.kerf)
+  claim if succeeds {
+    @pieces.size == old @pieces.size and every i, before in old @pieces {
+      @pieces[i].left == before.left - (if i == piece { length + @plan.pipe.kerf } else { 0 })
+    }
+  }
+
+  claim if succeeds {
+    @tube_for(note)?.length == length and @tube_for(note)?.stage == Stage.sawn(piece, none)
+  }
+
   at = @position_of(note)
   if @tubes[at].is_sawn() or not (0 <= piece < @pieces.size) { fail Refusal.out_of_date }
   if length < shortest_tube { fail Refusal.too_short }
@@ -171,12 +215,18 @@ pub fn Progress.saw(edit self, note: Note, piece: Int, length: Int) {
   @pieces[piece].cuts.push(Sawn { note, length })
   @pieces[piece].left = left - length - kerf
   @tubes[at] = tube_of(note, length, :sawn(piece, none), @plan.pipe.test_piece)
-
   @tubes = replan(@tubes, @pieces, @plan.pipe)
 }
 
 // A likely overtone is judged by the original test piece, so that readings can't creep toward one.
 pub fn Progress.measure(edit self, note: Note, hertz: Hundredths) {
+  claim succeeds
+    == (old @tube_for(note) is some(tube)
+      and tube.is_sawn()
+      and @plan.pipe.test_piece.is_near(hertz, tube.length))
+  claim @pieces == old @pieces and @tube_for(note)?.length == old @tube_for(note)?.length
+  claim if succeeds { @tube_for(note)?.pitch == 10 * hertz.units }
+
   at = @position_of(note)
   :sawn(piece, _) = @tubes[at].stage else fail Refusal.out_of_date
   (length, test_piece) = (@tubes[at].length, @plan.pipe.test_piece)
@@ -186,6 +236,11 @@ pub fn Progress.measure(edit self, note: Note, hertz: Hundredths) {
 }
 
 pub fn Progress.trim(edit self, note: Note, length: Int) {
+  claim succeeds
+    == (old @tube_for(note) is some(tube) and tube.is_sawn() and 80 <= length <= tube.length)
+  claim @pieces == old @pieces and @tube_for(note)?.stage == old @tube_for(note)?.stage
+  claim if succeeds { @tube_for(note)?.length == length }
+
   at = @position_of(note)
   if not @tubes[at].is_sawn() { fail Refusal.out_of_date }
   if length < shortest_tube { fail Refusal.too_short }
@@ -196,6 +251,15 @@ pub fn Progress.trim(edit self, note: Note, length: Int) {
 
 // With no room for another piece, the tube is thrown away.
 pub fn Progress.scrap(edit self, note: Note) {
+  claim succeeds == (old @tube_for(note) is some(tube) and tube.is_sawn())
+  claim if succeeds and old @tube_for(note) is some(tube) {
+    if old @pieces.size < 12 {
+      @pieces == old @pieces + [Piece { whole: tube.length, left: tube.length }]
+    } else {
+      @pieces == old @pieces
+    }
+  }
+
   at = @position_of(note)
   if not @tubes[at].is_sawn() { fail Refusal.out_of_date }
 
@@ -206,6 +270,11 @@ pub fn Progress.scrap(edit self, note: Note) {
 }
 
 pub fn Progress.add_piece(edit self, length: PieceLength) {
+  claim succeeds == (old @pieces.size < 12)
+  claim if succeeds {
+    @pieces == old @pieces + [Piece { whole: length, left: length }]
+  }
+
   if @pieces.size >= most_pieces { fail Refusal.no_room }
 
   @pieces.push(Piece { whole: length, left: length })
@@ -213,10 +282,33 @@ pub fn Progress.add_piece(edit self, length: PieceLength) {
 }
 
 fn needs_of(tubes: [Tube], pipe: Pipe) -> List<Size> {
+  claim result.size == tubes.size
+  claim every i, tube in tubes {
+    result[i]
+      == (if tube.stage is :sawn(..) { 0 } else { tube.length + pipe.allowance + pipe.kerf })
+  }
+
   tubes.map(tube => Size(if tube.is_sawn() { 0 } else { tube.length + pipe.allowance + pipe.kerf }))
 }
 
+// Only an unsawn tube's place has changed, and it's in a piece that she has.
+spec fn Tube.is_replanned(self, before: Tube, piece_count: Int) -> Bool {
+  self == Tube { ..before, stage: @stage }
+    and (if before.is_sawn() { @stage == before.stage } else { not @is_sawn() })
+    and (if @stage is :planned(at) { 0 <= at < piece_count })
+}
+
 fn replan(tubes: [Tube], pieces: [Piece], pipe: Pipe) -> List<Tube> {
+  require every tube in tubes { tube.length > 0 }
+  claim result.size == tubes.size
+  claim every i, tube in tubes { result[i].is_replanned(tube, pieces.size) }
+  claim every at, piece in pieces { planned_from(result, at, pipe) <= piece.left }
+
+  // A tube needs pipe only if there's no way at all to cut every unsawn one from what's left.
+  claim if any tube in result { tube.stage == :needs_pipe } {
+    not packing.can_pack(needs_of(tubes, pipe), pieces.map(piece => piece.left))
+  }
+
   needs = needs_of(tubes, pipe)
   before = List.filled_by(tubes.size, i => match tubes[i].stage {
     :planned(piece) => packing.Cut { length: needs[i], piece }
@@ -226,6 +318,17 @@ fn replan(tubes: [Tube], pieces: [Piece], pipe: Pipe) -> List<Tube> {
   cuts = placing.place(needs, before, pieces.map(piece => piece.left))
   var planned = List<Tube>()
   for i, cut in cuts {
+    invariant planned.size == i
+    invariant every j, tube in planned { tube.is_replanned(tubes[j], pieces.size) }
+    invariant every j, tube in planned {
+      if tube.stage == :needs_pipe { cuts[j].length != needs[j] }
+    }
+
+    // The tubes take from each piece just what the cuts do.
+    invariant every at in 0..pieces.size {
+      planned_from(planned, at, pipe) == packing.taken_from(cuts[..i], at)
+    }
+
     stage: Stage = if tubes[i].is_sawn() {
       tubes[i].stage
     } else if cut.length > 0 {

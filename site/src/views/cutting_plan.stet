@@ -17,7 +17,9 @@ pub view CuttingPlan(work: Progress, chime: Hanging) {
       "Measure each tube from the last cut, and saw on the far side of the line. The hole is "
       "measured from the tube's top, and the cord from the disc's underside to the hole. "
       "Tuning is in cents, of which a semitone has 100."
-      if bench.is_cutting { " A hole moves as its tube is trimmed, so tune before you drill." }
+      if bench.is_cutting {
+        " A hole moves as its tube is trimmed, so tune before you drill."
+      }
     </p>
   </section>
 }
@@ -33,7 +35,9 @@ view Piece(work: Progress, at: Int) {
     <p class="sums">
       <b>"{words.piece_name(at)} · {mm(piece.whole)}"</b>
       if not piece.cuts.is_empty() {
-        <span>"Sawn: {sum_of(piece.cuts.map(cut => cut.length), kerf)}, {mm(piece.left)} left"</span>
+        <span>
+          "Sawn: {sum_of(piece.cuts.map(cut => cut.length), kerf)}, {mm(piece.left)} left"
+        </span>
       }
       if planned.is_empty() {
         if piece.cuts.is_empty() { <span>"not needed"</span> }

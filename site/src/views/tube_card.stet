@@ -42,7 +42,11 @@ pub view TubeCard(work: Progress, number: Int, tube: Tube) {
       }
       <Refused reason={@refusal}/>
       if tube.is_sawn() {
-        <button class="ghost scrap" aria-label="Scrap {@name}" on.click={@refusal = scrap(tube.note)}>
+        <button
+          class="ghost scrap"
+          aria-label="Scrap {@name}"
+          on.click={@refusal = scrap(tube.note)}
+        >
           <Icon name={icons.trash}/>"Scrap"
         </button>
       }
