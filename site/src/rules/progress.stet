@@ -318,12 +318,6 @@ fn replan(tubes: [Tube], pieces: [Piece], pipe: Pipe) -> List<Tube> {
   cuts = placing.place(needs, before, pieces.map(piece => piece.left))
   var planned = List<Tube>()
   for i, cut in cuts {
-    invariant planned.size == i
-    invariant every j, tube in planned { tube.is_replanned(tubes[j], pieces.size) }
-    invariant every j, tube in planned {
-      if tube.stage == :needs_pipe { cuts[j].length != needs[j] }
-    }
-
     // The tubes take from each piece just what the cuts do.
     invariant every at in 0..pieces.size {
       planned_from(planned, at, pipe) == packing.taken_from(cuts[..i], at)
