@@ -140,3 +140,19 @@ test "a cut that this tab hasn't heard of isn't lost by going back to the dials"
   expect tab.stored(:local, "shelf") == json.encode([unheard])
   expect tab.texts(css(".sums b")) == ["A · 1,200 mm", "B · 1,141 mm", "C · 900 mm"]
 }
+
+test "cuts that there was no room to save aren't lost by going back to the dials" {
+  tab = start_cutting()
+  tab.set_storage_full(true)
+  tab.click("Mark sawn: F4")
+  tab.click("Mark sawn: G5")
+  before = job_shown(tab)
+  expect tab.is_visible("2 of 6 tubes sawn.")
+  tab.click("Back to the dials")
+  tab.click("Set the job aside")
+  expect job_shown(tab) == before
+  tab.set_storage_full(false)
+  tab.click("Back to the dials")
+  tab.click("Set the job aside")
+  expect tab.has_text(css("#shelf li"), "2 of 6 tubes sawn")
+}

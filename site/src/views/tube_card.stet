@@ -4,7 +4,7 @@ import widgets/toasts
 import ../bench
 import ../garden
 import ../rules/entry
-import ../rules/job { Entry }
+import ../rules/job { Entry, Job }
 import ../rules/pitch { Note, name_of }
 import ../rules/plan { shortest_tube }
 import ../rules/progress { Progress, Refusal, Tube }
@@ -12,12 +12,15 @@ import ./words { mm, piece_name }
 
 const whole_millimeters = "A length is in whole millimeters."
 
+// Why an entry wasn't used. It may be true only of the job as it then stood.
+data Objection { reason: Text, job: Job? }
+
 pub view TubeCard(work: Progress, number: Int, tube: Tube) {
   live name = name_of(tube.note)
   live tuning = words.cents(pitch.cents_above(tube.pitch, tube.note))
 
   // This is kept here, since another tab's entry may replace the form that was refused.
-  var refusal: Text? = none
+  var refusal: Objection? = none
 
   <li id="tube-{number}" class="card" tabindex="-1">
     <div class="row">
@@ -37,10 +40,18 @@ pub view TubeCard(work: Progress, number: Int, tube: Tube) {
       if tube.is_sawn() {
         <TuningForms note={tube.note} refusal={edit @refusal}/>
       } else {
-        // The form starts over whenever the plan for this tube changes.
-        <SawForm key={advice_for(work, tube)} work={work} tube={tube} refusal={edit @refusal}/>
+        // The form starts over when this tube's plan changes, or a piece comes or goes.
+        <SawForm
+          key="{advice_for(work, tube)} {work.pieces.size}"
+          work={work}
+          tube={tube}
+          refusal={edit @refusal}
+        />
       }
-      <Refused reason={@refusal}/>
+      // This is beside the fields, since a phone's keyboard would cover a toast.
+      if @refusal is some(refusal) and refusal.job == bench.chosen.job {
+        <p class="danger" role="alert">"That wasn't used. {refusal.reason}"</p>
+      }
       if tube.is_sawn() {
         <button
           class="ghost scrap"
@@ -80,7 +91,7 @@ fn advice_for(work: Progress, tube: Tube) -> Text {
   }
 }
 
-view SawForm(work: Progress, tube: Tube, edit refusal: Text?) {
+view SawForm(work: Progress, tube: Tube, edit refusal: Objection?) {
   live name = name_of(tube.note)
   var piece = likeliest_piece(work, tube)
   var typed = "{work.saw_length(tube)}"
@@ -89,7 +100,7 @@ view SawForm(work: Progress, tube: Tube, edit refusal: Text?) {
     @refusal = if entry.whole(@typed) is some(length) {
       make(:sawn(tube.note, @piece, length))
     } else {
-      whole_millimeters
+      object(whole_millimeters)
     }
   }
 
@@ -114,7 +125,7 @@ fn likeliest_piece(work: Progress, tube: Tube) -> Int {
     else panic("a job has pieces")
 }
 
-view TuningForms(note: Note, edit refusal: Text?) {
+view TuningForms(note: Note, edit refusal: Objection?) {
   live name = name_of(note)
   var hertz = ""
   var length = ""
@@ -123,7 +134,7 @@ view TuningForms(note: Note, edit refusal: Text?) {
     @refusal = if entry.hundredths(@hertz) is some(measured) {
       make(:measured(note, measured))
     } else {
-      "A pitch is a number of hertz."
+      object("A pitch is a number of hertz.")
     }
 
     if @refusal is none { @hertz = "" }
@@ -133,7 +144,7 @@ view TuningForms(note: Note, edit refusal: Text?) {
     @refusal = if entry.whole(@length) is some(trimmed) {
       make(:trimmed(note, trimmed))
     } else {
-      whole_millimeters
+      object(whole_millimeters)
     }
 
     if @refusal is none { @length = "" }
@@ -149,10 +160,10 @@ view TuningForms(note: Note, edit refusal: Text?) {
   </form>
 }
 
-// Says what became of the tube, or returns the reason if it's refused.
-fn scrap(note: Note) -> Text? {
+// Says what became of the tube, unless it's refused.
+fn scrap(note: Note) -> Objection? {
   count = bench.stock.size
-  if make(:scrapped(note)) is some(reason) { return reason }
+  if make(:scrapped(note)) is some(objection) { return objection }
   if bench.stock.get(count) is some(length) {
     toasts.show(
       "{name_of(note)} is scrapped, and is now piece {piece_name(count)}, of {mm(length)}."
@@ -175,18 +186,12 @@ view Field(label: Str, name: Str, unit: Str, edit typed: Text) {
   </label>
 }
 
-// It's beside the field, since a phone's keyboard would cover a toast.
-view Refused(reason: Text?) {
-  if reason is some(said) {
-    <p class="danger" role="alert">"That wasn't used. {said}"</p>
-  }
-}
-
-// Returns the reason, if the entry is refused.
-fn make(made: Entry) -> Text? {
-  bench.record(made) catch refusal { return reason_for(refusal) }
+fn make(made: Entry) -> Objection? {
+  bench.record(made) catch refusal { return object(reason_for(refusal)) }
   none
 }
+
+fn object(reason: Str) -> Objection { Objection { reason, job: bench.chosen.job } }
 
 fn reason_for(refusal: Refusal) -> Text {
   match refusal {

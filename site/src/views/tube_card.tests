@@ -150,3 +150,21 @@ test "a tube that needs pipe keeps its note, and the piece that's offered gives 
   expect column(tab, "From") == ["A", "A, sawn", "A", "A", "B", "C"]
     and not tab.is_visible("Add it")
 }
+
+test "a refusal goes when the job changes, since it may no longer be true" {
+  tab = start_cutting()
+  tab.click("Mark sawn: F4")
+  enter(tab, "Trimmed length of F4", "658")
+  expect refusals(tab).size == 1
+  tab.click("Undo")
+  expect refusals(tab) == []
+}
+
+test "a form doesn't keep a piece that Undo has taken away" {
+  tab = start_cutting()
+  enter(tab, "Length of another piece", "700")
+  tab.type("Piece for F4", "D · 700 mm left")
+  tab.click("Undo")
+  tab.click("Mark sawn: F4")
+  expect column(tab, "From")[0] == "A, sawn"
+}
