@@ -49,6 +49,10 @@ pub type Progress {
     if tube.stage is :planned(at) { 0 <= at < @pieces.size }
   }
   claim every at, piece in @pieces { planned_from(@tubes, at, @plan.pipe) <= piece.left }
+  // A tube needs pipe only if there's no way at all to cut every unsawn one from what's left.
+  claim if any tube in @tubes { tube.stage == :needs_pipe } {
+    every cuts: List<packing.Cut> { not cuts_all(cuts, @tubes, @pieces, @plan.pipe) }
+  }
   // The notes stay put, and an unsawn tube has the plan's length.
   claim @tubes.size == @plan.tubes.size
   claim every i, tube in @tubes {
@@ -76,6 +80,21 @@ spec fn planned_from(tubes: [Tube], piece: Int, pipe: Pipe) -> Int {
   tubes.sum(tube => {
     if tube.stage == :planned(piece) { tube.length + pipe.allowance + pipe.kerf } else { 0 }
   })
+}
+
+// These cuts give every unsawn tube all that it needs, from what's left.
+spec fn cuts_all(cuts: [packing.Cut], tubes: [Tube], pieces: [Piece], pipe: Pipe) -> Bool {
+  cuts.size == tubes.size
+    and (every i, cut in cuts {
+      0 <= cut.piece < pieces.size
+        and cut.length
+          == (if tubes[i].stage is :sawn(..) {
+            0
+          } else {
+            tubes[i].length + pipe.allowance + pipe.kerf
+          })
+    })
+    and (every at, piece in pieces { packing.taken_from(cuts, at) <= piece.left })
 }
 
 pub fn Progress.new(grown: Plan) -> Progress {
@@ -303,10 +322,8 @@ fn replan(tubes: [Tube], pieces: [Piece], pipe: Pipe) -> List<Tube> {
   claim result.size == tubes.size
   claim every i, tube in tubes { result[i].is_replanned(tube, pieces.size) }
   claim every at, piece in pieces { planned_from(result, at, pipe) <= piece.left }
-
-  // A tube needs pipe only if there's no way at all to cut every unsawn one from what's left.
   claim if any tube in result { tube.stage == :needs_pipe } {
-    not packing.can_pack(needs_of(tubes, pipe), pieces.map(piece => piece.left))
+    every cuts: List<packing.Cut> { not cuts_all(cuts, result, pieces, pipe) }
   }
 
   needs = needs_of(tubes, pipe)
@@ -315,7 +332,12 @@ fn replan(tubes: [Tube], pieces: [Piece], pipe: Pipe) -> List<Tube> {
     else => packing.Cut { length: 0, piece: 0 }
   })
 
-  cuts = placing.place(needs, before, pieces.map(piece => piece.left))
+  stock = pieces.map(piece => piece.left)
+  cuts = placing.place(needs, before, stock)
+  prove every way: List<packing.Cut> {
+    if cuts_all(way, tubes, pieces, pipe) { packing.is_packing(way, needs, stock) }
+  }
+
   var planned = List<Tube>()
   for i, cut in cuts {
     // The tubes take from each piece just what the cuts do.
