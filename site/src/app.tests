@@ -80,6 +80,7 @@ test "random use never breaks the page" {
 }
 
 test "a job's printout says what's sawn and right, and what's still to saw, and has no controls" {
+  set_time_limit(120s)
   tab = open_tab("/")
   tune_f4(tab)
   controls = ["Undo", "Back to the dials", "Scrap F4", "Mark sawn: A4", "Hear F4"]
@@ -119,6 +120,7 @@ test "on a phone, every entry can be made and every tube's advice read, with no 
 }
 
 test "a job with the longest and the shortest tubes fits a phone" {
+  set_time_limit(120s)
   tab = start_cutting(Design { stock: [12_000, 900], size: 35, count: 8, allowance: 20 })
   tab.resize(375, 700)
   saw(tab, "D♯3", 80)

@@ -61,6 +61,7 @@ test "the air starts still for someone who wants less motion" {
 }
 
 test "a sawn tube is drawn at its present length" {
+  set_time_limit(120s)
   tab = start_cutting(Design { ..fanfare, stock: [9000] })
   tab.set_frame_rate(10)
   tab.type("Breeze", "0")

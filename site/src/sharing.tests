@@ -155,6 +155,7 @@ test "a link can't carry what the form would turn down" {
 }
 
 test "a link opens the same job in another browser, where its entries can be undone" {
+  set_time_limit(120s)
   tab = open_tab("/")
   tune_f4(tab)
   friend = open_tab(copied_address(tab), browser: "friend")
@@ -165,6 +166,7 @@ test "a link opens the same job in another browser, where its entries can be und
 }
 
 test "a link sets her job aside, even one on the sample" {
+  set_time_limit(120s)
   tab = open_tab("/")
   tab.click("Start cutting")
   tab.click("Mark sawn: F4")

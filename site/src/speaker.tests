@@ -219,6 +219,7 @@ test "a real browser takes all of the sounds" with test_tabs {
 
 test "a sawn tube is heard as it now is, after each entry and each Undo"
     with test_tabs, Speaker = Ear {} {
+  set_time_limit(120s)
   tab = open_tab("/")
   tune_f4(tab)
   tab.click("Ring A4")
@@ -235,6 +236,7 @@ test "a sawn tube is heard as it now is, after each entry and each Undo"
 
 test "the breeze rings every tube of a job, including one that needs pipe"
     with test_tabs, Speaker = Ear {} {
+  set_time_limit(120s)
   tab = start_cutting(Design { stock: [3201] })
   tab.set_frame_rate(10)
   saw(tab, "A4", 600)

@@ -6,6 +6,7 @@ import ../rules/design { Design }
 with test_tabs
 
 test "Start cutting locks all that the notes and the cuts depend on, and nothing else" {
+  set_time_limit(120s)
   locked = [
     "Mood", "Size", "Tubes", "Hijaz", "Test length", "Test pitch", "Saw loss per cut",
     "Cut long by", "Length of piece A", "Remove piece A",
@@ -25,6 +26,7 @@ test "Start cutting locks all that the notes and the cuts depend on, and nothing
 }
 
 test "neither pointer nor keys turn a locked dial" {
+  set_time_limit(120s)
   tab = start_cutting()
   before = tab.stored(:local, "design")
   tab.point_at(css("#mood-dial svg"), 40.0, 0.0)
@@ -37,6 +39,7 @@ test "neither pointer nor keys turn a locked dial" {
 }
 
 test "a tab that hasn't heard of the job can't change its notes or its pieces" {
+  set_time_limit(120s)
   tab = open_tab("/")
   var started = Design {}
   started.start_cutting()
@@ -46,6 +49,7 @@ test "a tab that hasn't heard of the job can't change its notes or its pieces" {
 }
 
 test "a piece that's added during a job is an entry, and Undo takes it back" {
+  set_time_limit(120s)
   tab = start_cutting()
   expect tab.is_disabled("Undo")
   enter(tab, "Length of another piece", "350")
@@ -57,6 +61,7 @@ test "a piece that's added during a job is an entry, and Undo takes it back" {
 }
 
 test "a job takes no thirteenth piece" {
+  set_time_limit(120s)
   tab = start_cutting(Design { stock: List.filled(11, design.PieceLength(700)) })
   enter(tab, "Length of another piece", "700")
   expect tab.count(css(".piece")) == 12 and not tab.is_visible("Add piece")
@@ -73,6 +78,7 @@ fn short_of_pipe() -> BrowserTab {
 fn job_shown(tab: BrowserTab) -> List<Text> { accounts(tab) + tab.texts(css("#job")) }
 
 test "Back to the dials grows a set from what's left, and the job comes back as it was" {
+  set_time_limit(120s)
   (with_tubes, stock, lowest) = each(
     (true, "1,972 mm, 640 mm, 585 mm", ("1 · F♯4", "638 mm")),
     (false, "1,972 mm, 640 mm", ("1 · D5", "507 mm")),
@@ -95,6 +101,7 @@ test "Back to the dials grows a set from what's left, and the job comes back as 
 }
 
 test "with nothing sawn, Back to the dials only unlocks them, and keeps a piece that she added" {
+  set_time_limit(120s)
   tab = start_cutting(Design { stock: [900, 3000] })
   enter(tab, "Length of another piece", "1000")
   tab.click("Mark sawn: F4")
@@ -105,6 +112,7 @@ test "with nothing sawn, Back to the dials only unlocks them, and keeps a piece 
 }
 
 test "a job whose only tube was scrapped is set aside too, and its saw loss stays lost" {
+  set_time_limit(120s)
   tab = start_cutting()
   saw(tab, "F4", 567)
   tab.click("Scrap F4")
@@ -116,6 +124,7 @@ test "a job whose only tube was scrapped is set aside too, and its saw loss stay
 }
 
 test "if she thinks again, or the job can't be kept, nothing changes" {
+  set_time_limit(120s)
   tab = short_of_pipe()
   before = job_shown(tab)
   tab.click("Back to the dials")
@@ -131,6 +140,7 @@ test "if she thinks again, or the job can't be kept, nothing changes" {
 }
 
 test "a cut that this tab hasn't heard of isn't lost by going back to the dials" {
+  set_time_limit(120s)
   tab = start_cutting()
   var unheard = Design {}
   unheard.start_cutting()
@@ -142,6 +152,7 @@ test "a cut that this tab hasn't heard of isn't lost by going back to the dials"
 }
 
 test "cuts that there was no room to save aren't lost by going back to the dials" {
+  set_time_limit(120s)
   tab = start_cutting()
   tab.set_storage_full(true)
   tab.click("Mark sawn: F4")

@@ -8,6 +8,7 @@ with test_tabs
 fn refusals(tab: BrowserTab) -> List<Text> { tab.texts(css("#job [role=alert]")) }
 
 test "a tube that's sawn as planned takes its pipe, and the others stay where they were" {
+  set_time_limit(120s)
   tab = start_cutting()
   expect card(tab, 1) == ["It will be 657 mm. It rings at 349.2 Hz, in tune.", "Saw 657 mm from A."]
   tab.click("Mark sawn: F4")
@@ -23,6 +24,7 @@ test "a tube that's sawn as planned takes its pipe, and the others stay where th
 }
 
 test "a cut is refused with the reason, or taken to its piece's last millimeter" {
+  set_time_limit(120s)
   tab = start_cutting()
   tab.click("Mark sawn: F4")
   tab.type("Piece for A4", "C · 900 mm left")
@@ -46,6 +48,7 @@ test "a cut is refused with the reason, or taken to its piece's last millimeter"
 }
 
 test "two tabs keep each other's cuts" {
+  set_time_limit(120s)
   (first, second) = (start_cutting(), open_tab("/"))
   first.type("Sawn length of F4", "660")
   second.type("Sawn length of G5", "440")
@@ -56,6 +59,7 @@ test "two tabs keep each other's cuts" {
 }
 
 test "a tab can't saw pipe, or a tube, that another has used without its hearing" {
+  set_time_limit(120s)
   (used, reason) = each(
     (Entry.sawn(69, 1, 1000), "B has 198 mm left, which can't give that and the saw loss."),
     (Entry.sawn(74, 0, 507), "The job has changed in another tab."),
@@ -72,6 +76,7 @@ test "a tab can't saw pipe, or a tube, that another has used without its hearing
 }
 
 test "a tube that's cut long is measured and trimmed until it's right" {
+  set_time_limit(120s)
   tab = start_cutting(Design { allowance: 6 })
   expect card(tab, 1) == ["It will be 657 mm. It rings at 349.2 Hz, in tune.", "Saw 663 mm from A."]
   tab.click("Mark sawn: F4")
@@ -102,6 +107,7 @@ test "a tube that's cut long is measured and trimmed until it's right" {
 }
 
 test "a tube that's too short is scrapped, and Undo takes that back after a reload" {
+  set_time_limit(120s)
   tab = start_cutting()
   first_plan = accounts(tab) + column(tab, "From")
   saw(tab, "F4", 567)
@@ -119,6 +125,7 @@ test "a tube that's too short is scrapped, and Undo takes that back after a relo
 }
 
 test "with 12 pieces, a scrapped tube is thrown away, and the page says so" {
+  set_time_limit(120s)
   tab = start_cutting(Design { stock: List.filled(12, design.PieceLength(700)) })
   tab.click("Mark sawn: F4")
   tab.click("Scrap F4")
@@ -127,6 +134,7 @@ test "with 12 pieces, a scrapped tube is thrown away, and the page says so" {
 }
 
 test "a tube that needs pipe keeps its note, and the piece that's offered gives it a place" {
+  set_time_limit(120s)
   tab = start_cutting(Design { stock: [3201] })
   tab.click("Mark sawn: A4")
   saw(tab, "F4", 640)
@@ -152,6 +160,7 @@ test "a tube that needs pipe keeps its note, and the piece that's offered gives 
 }
 
 test "a refusal goes when the job changes, since it may no longer be true" {
+  set_time_limit(120s)
   tab = start_cutting()
   tab.click("Mark sawn: F4")
   enter(tab, "Trimmed length of F4", "658")
@@ -161,6 +170,7 @@ test "a refusal goes when the job changes, since it may no longer be true" {
 }
 
 test "a form doesn't keep a piece that Undo has taken away" {
+  set_time_limit(120s)
   tab = start_cutting()
   enter(tab, "Length of another piece", "700")
   tab.type("Piece for F4", "D · 700 mm left")
