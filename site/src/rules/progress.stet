@@ -16,11 +16,21 @@ pub data Piece { whole: Size, cuts: List<Sawn> = [], left: Size }
 // ranges, since a sawn tube can be far longer, or ring far higher.
 pub data Reading { length: Int, hertz: Hundredths } where hertz > 0.00
 
+// The measurement that the rest are sized from. It's a copy, which outlasts any change to its tube.
+pub data Sizing { note: Note, reading: Reading }
+
 // A piece is known by its position in the list.
 pub type Stage = planned(piece: Int) | needs_pipe | sawn(piece: Int, reading: Reading?)
 
-// The length is a sawn tube's present one, and any other's finished one.
-pub data Tube { note: Note, length: Int, pitch: Millihertz, stage: Stage }
+// The length is a sawn tube's present one, and any other's finished one. `sized_by` is the
+// measurement in use, or for a sawn tube the one that was in use when it was sawn.
+pub data Tube {
+  note: Note,
+  length: Int,
+  pitch: Millihertz,
+  stage: Stage,
+  sized_by: Reading? = none,
+}
 
 // `out_of_date` is an entry about a tube or a piece that isn't as the entry supposes, which could
 // come from another tab or a damaged job.
@@ -38,6 +48,7 @@ pub type Progress {
   pub readonly plan: Plan,
   pub readonly pieces: List<Piece>,
   pub readonly tubes: List<Tube>,
+  pub readonly sizing: Sizing? = none,
 }
   // Every millimeter is accounted for.
   claim every piece in @pieces {
@@ -53,20 +64,30 @@ pub type Progress {
   claim if any tube in @tubes { tube.stage == :needs_pipe } {
     every cuts: List<packing.Cut> { not cuts_all(cuts, @tubes, @pieces, @plan.pipe) }
   }
-  // The notes stay put, and an unsawn tube has the plan's length.
+  // The notes stay put, and an unsawn tube has the plan's length until the rest are sized.
   claim @tubes.size == @plan.tubes.size
   claim every i, tube in @tubes {
     tube.note == @plan.tubes[i].note
       and tube.length >= shortest_tube
-      and (tube.stage is :sawn(..) or tube.length == @plan.tubes[i].length)
+      and (tube.stage is :sawn(..) or @sizing is not none or tube.length == @plan.tubes[i].length)
+  }
+  // An unsawn tube goes by the measurement in use, and has its note's right length by that.
+  claim every tube in @tubes {
+    if not tube.is_sawn() {
+      tube.sized_by == @sizing?.reading
+        and (@sizing is none
+          or is_right(tube.measured(@plan.pipe.test_piece), tube.length, tube.note))
+    }
   }
   // Each tube rings as it now is, to within a thousandth of a hertz.
   claim every tube in @tubes { tube.rings_true(@plan.pipe.test_piece) }
 
-// Pitch times length squared, by the tube's own measurement if it has one.
+// Pitch times length squared, by the tube's own measurement, or else by the one that sized it.
 spec fn Tube.measured(self, test_piece: TestPiece) -> Int {
   if @stage is :sawn(_, some(own)) {
     10 * own.hertz.units * own.length * own.length
+  } else if @sized_by is some(other) {
+    10 * other.hertz.units * other.length * other.length
   } else {
     10 * test_piece.hertz.units * test_piece.length * test_piece.length
   }
@@ -74,6 +95,12 @@ spec fn Tube.measured(self, test_piece: TestPiece) -> Int {
 
 spec fn Tube.rings_true(self, test_piece: TestPiece) -> Bool {
   @pitch * (@length * @length) <= @measured(test_piece) < (@pitch + 1) * (@length * @length)
+}
+
+// It's the nearest whole millimeter for the note, or else it's 80 mm, and even that is flat.
+spec fn is_right(measured: Int, length: Int, note: Note) -> Bool {
+  pitch.is_nearest(measured, length, pitch.of_note(note))
+    or (length == 80 and measured < 80 * 80 * pitch.of_note(note))
 }
 
 spec fn planned_from(tubes: [Tube], piece: Int, pipe: Pipe) -> Int {
@@ -99,6 +126,7 @@ spec fn cuts_all(cuts: [packing.Cut], tubes: [Tube], pieces: [Piece], pipe: Pipe
 
 pub fn Progress.new(grown: Plan) -> Progress {
   claim result.plan == grown and result.pieces.size == grown.pipe.stock.size
+  claim result.sizing is none
   claim every at, whole in grown.pipe.stock { result.pieces[at] == Piece { whole, left: whole } }
   claim every i, tube in grown.tubes {
     result.tubes[i] == Tube {
@@ -136,6 +164,8 @@ pub fn Progress.offcut(self, piece: Int) -> Int {
 pub fn Progress.saw_length(self, tube: Tube) -> Int { tube.length + @plan.pipe.allowance }
 
 pub fn Tube.is_sawn(self) -> Bool { @stage is :sawn(..) }
+
+pub fn Tube.is_measured(self) -> Bool { @stage is :sawn(_, some(_)) }
 
 // The shortest extra piece with which all the unsawn tubes could be cut.
 pub fn Progress.missing_piece(self) -> PieceLength? {
@@ -182,22 +212,33 @@ pub fn Progress.advice(self, tube: Tube) -> Advice {
   claim if result is :trim_to(length) { 80 <= length < tube.length }
   claim if result is :short_by(lacking) { lacking > 0 }
 
-  constant = constant_of(tube.stage, @plan.pipe.test_piece)
-  right = max(pitch.nearest_length(constant, pitch.of_note(tube.note)), shortest_tube)
+  right = right_length(tube.constant(@plan.pipe.test_piece), tube.note)
   if tube.length > right { return :trim_to(right) }
   if tube.length < right { :short_by(right - tube.length) } else { :right }
 }
 
-fn constant_of(stage: Stage, test_piece: TestPiece) -> Int {
-  :sawn(_, some(own)) = stage else return test_piece.constant()
-  own.hertz.units * 10 * own.length * own.length
+fn right_length(constant: Int, note: Note) -> Int {
+  max(pitch.nearest_length(constant, pitch.of_note(note)), shortest_tube)
 }
 
-fn tube_of(note: Note, length: Int, stage: Stage, test_piece: TestPiece) -> Tube {
-  claim result.note == note and result.length == length and result.stage == stage
+fn Reading.constant(self) -> Int { @hertz.units * 10 * @length * @length }
+
+fn Tube.constant(self, test_piece: TestPiece) -> Int {
+  if @stage is :sawn(_, some(own)) { return own.constant() }
+  if @sized_by is some(other) { other.constant() } else { test_piece.constant() }
+}
+
+// Works out the pitch of a tube that has changed.
+fn rung(tube: Tube, test_piece: TestPiece) -> Tube {
+  claim result == Tube { ..tube, pitch: result.pitch }
   claim result.rings_true(test_piece)
 
-  Tube { note, length, pitch: constant_of(stage, test_piece) / (length * length), stage }
+  Tube { ..tube, pitch: tube.constant(test_piece) / (tube.length * tube.length) }
+}
+
+fn Tube.resized(self, reading: Reading, test_piece: TestPiece) -> Tube {
+  length = right_length(reading.constant(), @note)
+  rung(Tube { ..self, length, sized_by: reading }, test_piece)
 }
 
 fn Progress.position_of(self, note: Note) -> Int {
@@ -233,7 +274,7 @@ pub fn Progress.saw(edit self, note: Note, piece: Int, length: Int) {
 
   @pieces[piece].cuts.push(Sawn { note, length })
   @pieces[piece].left = left - length - kerf
-  @tubes[at] = tube_of(note, length, :sawn(piece, none), @plan.pipe.test_piece)
+  @tubes[at] = rung(Tube { ..@tubes[at], length, stage: :sawn(piece, none) }, @plan.pipe.test_piece)
   @tubes = replan(@tubes, @pieces, @plan.pipe)
 }
 
@@ -251,7 +292,24 @@ pub fn Progress.measure(edit self, note: Note, hertz: Hundredths) {
   (length, test_piece) = (@tubes[at].length, @plan.pipe.test_piece)
   if not test_piece.is_near(hertz, length) { fail Refusal.far_off(test_piece.pitch_at(length)) }
 
-  @tubes[at] = tube_of(note, length, :sawn(piece, Reading { length, hertz }), test_piece)
+  @tubes[at] =
+    rung(Tube { ..@tubes[at], stage: :sawn(piece, Reading { length, hertz }) }, test_piece)
+}
+
+pub fn Progress.size_from(edit self, note: Note) {
+  claim succeeds == (old @tube_for(note)?.stage is some(:sawn(_, some(_))))
+  claim @pieces == old @pieces
+  claim if old @tube_for(note)?.stage is some(:sawn(_, some(reading))) {
+    @sizing == Sizing { note, reading }
+  }
+
+  :sawn(_, some(reading)) = @tubes[@position_of(note)].stage else fail Refusal.out_of_date
+
+  @sizing = Sizing { note, reading }
+  test_piece = @plan.pipe.test_piece
+  resized =
+    @tubes.map(tube => if tube.is_sawn() { tube } else { tube.resized(reading, test_piece) })
+  @tubes = replan(resized, @pieces, @plan.pipe)
 }
 
 pub fn Progress.trim(edit self, note: Note, length: Int) {
@@ -265,7 +323,7 @@ pub fn Progress.trim(edit self, note: Note, length: Int) {
   if length < shortest_tube { fail Refusal.too_short }
   if length > @tubes[at].length { fail Refusal.more_than_tube(@tubes[at].length) }
 
-  @tubes[at] = tube_of(note, length, @tubes[at].stage, @plan.pipe.test_piece)
+  @tubes[at] = rung(Tube { ..@tubes[at], length }, @plan.pipe.test_piece)
 }
 
 // With no room for another piece, the tube is thrown away.
@@ -284,7 +342,12 @@ pub fn Progress.scrap(edit self, note: Note) {
 
   length = @tubes[at].length
   if @pieces.size < most_pieces { @pieces.push(Piece { whole: length, left: length }) }
-  @tubes[at] = tube_of(note, @plan.tubes[at].length, :needs_pipe, @plan.pipe.test_piece)
+  first = @plan.tubes[at]
+  @tubes[at] = Tube { note, length: first.length, pitch: first.pitch, stage: :needs_pipe }
+  if @sizing is some(sizing) {
+    @tubes[at] = @tubes[at].resized(sizing.reading, @plan.pipe.test_piece)
+  }
+
   @tubes = replan(@tubes, @pieces, @plan.pipe)
 }
 

@@ -3,6 +3,7 @@ import ./design { Design }
 // The sample's tubes are F4 657, A4 585, C5 537, D5 507, F5 465 and G5 438.
 const f4 = 65
 const a4 = 69
+const c5 = 72
 
 fn started(chosen: Design = Design {}) -> Progress { Progress(chosen.grow() else panic("it fits")) }
 
@@ -182,4 +183,95 @@ test "her leftovers are longest first, 12 at most, and none empty" {
   work.trim(72, 537)
   expect work.leftovers(false) == List.filled(8, PieceLength(550)) + [100, 8]
   expect work.leftovers(true) == [657, 585] + List.filled(8, PieceLength(550)) + [537, 100]
+}
+
+fn lengths(work: Progress) -> List<Int> { work.tubes.map(tube => tube.length) }
+
+// F4 is sawn at 657 mm and measured, and the rest are sized from it.
+fn sized_from_f4(hertz: Hundredths, chosen: Design = Design { stock: [6000] }) -> Progress {
+  var work = started(chosen)
+  work.saw(f4, 0, 657)
+  work.measure(f4, hertz)
+  work.size_from(f4)
+  work
+}
+
+test "only a measured tube sizes the rest, and measuring it doesn't" {
+  var work = started(Design { stock: [6000] })
+  expect work.size_from(each(f4, f4 + 1)) fails Refusal.out_of_date
+  work.saw(f4, 0, 657)
+  expect work.size_from(f4) fails Refusal.out_of_date
+  work.measure(f4, 354.00)
+  expect lengths(work) == [657, 585, 537, 507, 465, 438] and work.sizing is none
+  work.size_from(f4)
+  expect lengths(work) == [657, 589, 540, 510, 468, 441] and work.offcut(0) == 2783
+  expect work.tubes[1].pitch == 440_456
+}
+
+test "the measurement stays in use when its tube is trimmed, measured again or scrapped" {
+  var work = sized_from_f4(354.00)
+  work.trim(f4, 650)
+  work.measure(f4, 352.00)
+  work.scrap(f4)
+  expect work.sizing == Sizing { note: f4, reading: Reading { length: 657, hertz: 354.00 } }
+  expect lengths(work) == [661, 589, 540, 510, 468, 441] and work.tubes[0].pitch == 349_728
+}
+
+test "a sawn tube keeps the measurement that it was sawn by, whichever is used later" {
+  var work = started(Design { stock: [6000] })
+  work.saw(a4, 0, 590)
+  work.saw(f4, 0, 657)
+  work.measure(f4, 354.00)
+  work.size_from(f4)
+  work.saw(c5, 0, 545)
+  work.measure(f4, 340.00)
+  work.size_from(f4)
+  work.trim(a4, 585)
+  work.trim(c5, 540)
+
+  // A4 goes by the test piece, C5 by 354 Hz, and D5 by 340 Hz.
+  expect work.tubes[1..4].map(tube => (tube.length, tube.pitch, work.advice(tube)))
+    == [(585, 440_412, :right), (540, 524_018, :right), (500, 587_042, :right)]
+}
+
+test "tubes that no longer fit need pipe, and get it back if they're sized shorter" {
+  var work = sized_from_f4(354.00, chosen: Design { stock: [3201] })
+  expect places(work) == "*AAAA-" and work.missing_piece() == 443
+  work.measure(f4, 349.00)
+  work.size_from(f4)
+  expect places(work) == "*AAAAA"
+}
+
+test "a tube that has outgrown its piece moves, and the others stay" {
+  // A4 and C5 had 15 mm to spare in A, and now take 20 mm more.
+  work = sized_from_f4(362.00, chosen: Design { stock: [1800, 1200, 900, 600] })
+  expect places(work) == "*ADBBC"
+}
+
+test "no tube is sized under 80 mm, and one that's held there rings as that length does" {
+  // The notes are C4, E4 and G4. By what she measures they're 84, 75 and 69 mm.
+  var work = started(Design { test_length: 92, test_hertz: 349.23, size: 0, count: 3 })
+  work.saw(60, 0, 100)
+  work.measure(60, 210.00)
+  work.size_from(60)
+  expect work.tubes[1..].map(tube => (tube.length, tube.pitch)) == [(80, 328_125), (80, 328_125)]
+  work.saw(67, 0, 80)
+  expect work.advice(work.tubes[2]) == :right
+}
+
+test "a tube that's sized longer than any piece can be needs pipe, and none is offered" {
+  var work = started(Design {
+    stock: [12_000, 12_000, 12_000],
+    test_length: 3000,
+    test_hertz: 10000.00,
+    size: 7,
+    count: 3,
+  })
+
+  note = work.tubes[2].note
+  work.saw(note, 2, 3000)
+  work.measure(note, 14000.00)
+  work.size_from(note)
+  expect lengths(work) == [13_431, 11_966, 3000] and places(work) == "-B*"
+  expect work.missing_piece() is none
 }
