@@ -9,6 +9,7 @@ pub fn likely_entry(chosen: Design, edit rng: random.Rng) -> Entry {
   tube = work.tubes[rng.below(work.tubes.size)]
   length = tube.length * (60 + rng.below(60)) / 100
   if rng.below(10) == 0 { return :added(1 + rng.below(900)) }
+  if rng.below(if tube.is_measured() { 2 } else { 20 }) == 0 { return :sized_from(tube.note) }
   if tube.is_sawn() == (rng.below(10) == 0) {
     return :sawn(tube.note, rng.below(work.pieces.size), length)
   }

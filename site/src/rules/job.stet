@@ -12,6 +12,7 @@ pub type Entry =
   | trimmed(note: Note, length: Int)
   | scrapped(note: Note)
   | added(length: PieceLength)
+  | sized_from(note: Note)
 
 // The notes are kept so that a job is never taken for another chime's.
 pub data Job { notes: List<Note>, entries: List<Entry> }
@@ -38,10 +39,11 @@ pub fn Job.replay(self, grown: Plan) -> Progress? {
   work
 }
 
+// Sizing the rest from a tube doesn't change even that tube.
 spec fn Entry.is_about(self, tube: Note) -> Bool {
   match self {
     :sawn(note, _, _) | :measured(note, _) | :trimmed(note, _) | :scrapped(note) => note == tube
-    :added(_) => false
+    :added(_) | :sized_from(_) => false
   }
 }
 
@@ -66,5 +68,6 @@ pub fn Entry.apply(self, edit work: Progress) {
     :trimmed(note, length) => work.trim(note, length)
     :scrapped(note) => work.scrap(note)
     :added(length) => work.add_piece(length)
+    :sized_from(note) => work.size_from(note)
   }
 }

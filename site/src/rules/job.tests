@@ -13,7 +13,8 @@ fn cutting(entries: [Entry]) -> Design {
 
 test "Undo takes back the entries, last first, and stops at Start cutting" {
   entries: List<Entry> = [
-    :sawn(65, 0, 567), :measured(65, 470.00), :trimmed(65, 560), :scrapped(65), :added(300),
+    :sawn(65, 0, 567), :measured(65, 470.00), :sized_from(65), :trimmed(65, 560), :scrapped(65),
+    :added(300),
   ]
   var chosen = cutting(entries)
   for kept in reverse 0..entries.size {
@@ -40,15 +41,39 @@ test "Start cutting doesn't start a job over, or start one with no plan" {
 }
 
 // What follows is a slow, plain model of README.md's rules at the saw. It takes only the first plan
-// from the code, and works in floats. A tube's `test` is the length and pitch that it goes by.
-data ModelTube { note: Int, finished: Int, sawn: Int? = none, test: (Int, F64) }
-data Model { chosen: Design, left: List<Int>, tubes: List<ModelTube> }
+// from the code, and works in floats. A tube's `test` is the length and pitch that it goes by,
+// and `in_use` is the note, length and pitch that the rest are sized from.
+data ModelTube {
+  note: Int,
+  finished: Int,
+  sawn: Int? = none,
+  test: (Int, F64),
+  is_measured: Bool = false,
+}
+
+data Model {
+  chosen: Design,
+  left: List<Int>,
+  tubes: List<ModelTube>,
+  in_use: (Int, (Int, F64))? = none,
+}
 
 fn test_of(chosen: Design) -> (Int, F64) {
   (chosen.test_length, F64(chosen.test_hertz.units) / 100.0)
 }
 
 fn hertz_at(test: (Int, F64), length: Int) -> F64 { test.1 * (F64(test.0) / F64(length)).powi(2) }
+
+fn right_length(test: (Int, F64), note: Int) -> Int {
+  wanted = (440.0 * (F64(note - 69) / 12.0).exp2()).round_to(3)
+  exact = F64(test.0) * (test.1 / wanted).sqrt()
+  max((exact + 1e-10).round().to_int_clamped(), 80)
+}
+
+fn Model.to_saw(self, note: Int) -> ModelTube {
+  test = @in_use?.1 else test_of(@chosen)
+  ModelTube { note, finished: right_length(test, note), test }
+}
 
 fn Model.at(self, note: Int) -> Int {
   @tubes.find_where(tube => tube.note == note) else panic("it's one of the notes")
@@ -69,6 +94,12 @@ fn Model.enter(edit self, entry: Entry) -> Bool {
       length = @tubes[at].sawn else return false
       if (hertz / hertz_at(test_of(@chosen), length)).log2().abs() > 0.5 { return false }
       @tubes[at].test = (length, hertz)
+      @tubes[at].is_measured = true
+    }
+    :sized_from(note) => {
+      if not @tubes[@at(note)].is_measured { return false }
+      @in_use = (note, @tubes[@at(note)].test)
+      @tubes = @tubes.map(tube => if tube.sawn is none { @to_saw(tube.note) } else { tube })
     }
     :trimmed(note, length) => {
       at = @at(note)
@@ -79,7 +110,7 @@ fn Model.enter(edit self, entry: Entry) -> Bool {
       at = @at(note)
       length = @tubes[at].sawn else return false
       if @left.size < 12 { @left.push(length) }
-      @tubes[at] = ModelTube { ..@tubes[at], sawn: none, test: test_of(@chosen) }
+      @tubes[at] = @to_saw(note)
     }
     :added(length) => if @left.size < 12 { @left.push(length) } else { return false }
   }
@@ -129,15 +160,17 @@ fn Model.fits(self, planned: Progress) -> Bool {
 
 fn Model.check(self, before: Progress, work: Progress) {
   expect work.pieces.map(piece => Int(piece.left)) == @left
+  expect @in_use == work.sizing.map(it => {
+    (Int(it.note), (it.reading.length, F64(it.reading.hertz.units) / 100.0))
+  })
+
   for i, tube in @tubes {
     (found, length) = (work.tubes[i], tube.sawn else tube.finished)
     expect (Int(found.note), found.length, found.is_sawn())
       == (tube.note, length, tube.sawn is not none)
     expect pitch.in_hertz(found.pitch).is_near(hertz_at(tube.test, length), 0.0011)
 
-    wanted = (440.0 * (F64(tube.note - 69) / 12.0).exp2()).round_to(3)
-    exact = F64(tube.test.0) * (tube.test.1 / wanted).sqrt()
-    over = length - max((exact + 1e-10).round().to_int_clamped(), 80)
+    over = length - right_length(tube.test, tube.note)
     expect match work.advice(found) {
       :trim_to(right) => over > 0 and right == length - over
       :right => over == 0
@@ -161,7 +194,7 @@ fn Model.check(self, before: Progress, work: Progress) {
 }
 
 test "a day at the saw goes as a plain model says" {
-  var rng = random.new(1), refusals = 0, shortages = 0
+  var rng = random.new(1), refusals = 0, shortages = 0, resizings = 0
   for _ in 0..60 {
     var chosen = Design {
       stock: List.filled_by(1 + rng.below(11), _ => PieceLength(200 + rng.below(700))),
@@ -188,8 +221,9 @@ test "a day at the saw goes as a plain model says" {
       model.check(before, work)
       if not is_taken { refusals += 1 }
       if work.tubes.any(tube => tube.stage == :needs_pipe) { shortages += 1 }
+      if work.sizing != before.sizing { resizings += 1 }
     }
   }
 
-  expect 200 < refusals < 1000 and 200 < shortages < 1000
+  expect 200 < refusals < 1000 and 200 < shortages < 1000 and resizings > 50
 }

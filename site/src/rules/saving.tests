@@ -56,3 +56,11 @@ test "an impossible job makes a damaged design, on the bench or set aside" {
   expect read_design(text) is none and read_shelf("[{older},{text}]") is none
   expect read_shelf("[{older},{in_progress}]")?.size == 2
 }
+
+test "a saved job keeps its measurement in use, and is impossible if that tube wasn't measured" {
+  sized = in_progress.replace(`{"added":250}`, `{"added":250},{"sized_from":65}`)
+  work = read_design(sized)?.progress() else panic("it can be read")
+  expect work.tubes.map(tube => tube.length) == [660, 588, 539, 509, 467, 440]
+  expect read_design(sized.replace(`{"measured":[65,346.00]},`, "")) is none
+  expect read_design(sized.replace(`"sized_from":65`, `"sized_from":69`)) is none
+}

@@ -94,5 +94,6 @@ fn describe(entry: Entry) -> Text {
     :trimmed(note, length) => "{name_of(note)} trimmed to {mm(length)}"
     :scrapped(note) => "{name_of(note)} scrapped"
     :added(length) => "a piece of {mm(length)} added"
+    :sized_from(note) => "the rest sized from {name_of(note)}"
   }
 }
