@@ -132,8 +132,17 @@ test "a double click on a job's button saves just what one click does" {
   set_time_limit(5m)
   tab = start_cutting(Design { stock: [3201] })
   saw(tab, "F4", 700)
+  enter(tab, "Measured pitch of F4", "308")
   job = tab.stored(:local, "design") else panic("it's saved")
-  buttons = ["Mark sawn: A4", "Enter pitch of F4", "Enter trim of F4", "Scrap F4", "Add it", "Undo"]
+  buttons = [
+    "Mark sawn: A4",
+    "Enter pitch of F4",
+    "Enter trim of F4",
+    "Scrap F4",
+    "Add it",
+    "Undo",
+    "Size the rest from this: F4",
+  ]
   for button in buttons {
     var saved = List<Text?>()
     for is_double in [false, true] {

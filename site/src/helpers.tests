@@ -61,3 +61,12 @@ pub fn tune_f4(tab: BrowserTab) {
   tab.type("Trimmed length of F4", "660")
   tab.click("Enter trim of F4")
 }
+
+pub const one_long_piece = Design { stock: [6000] }
+
+// F4 is sawn as planned and measured at 354 Hz, and the rest are sized from it.
+pub fn size_from_f4(tab: BrowserTab) {
+  tab.click("Mark sawn: F4")
+  enter(tab, "Measured pitch of F4", "354")
+  tab.click("Size the rest from this: F4")
+}

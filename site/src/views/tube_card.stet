@@ -38,7 +38,7 @@ pub view TubeCard(work: Progress, number: Int, tube: Tube) {
     <p class="advice" role="status">{advice_for(work, tube)}</p>
     <div class="entries screen-only">
       if tube.is_sawn() {
-        <TuningForms note={tube.note} refusal={edit @refusal}/>
+        <TuningForms note={tube.note} is_measured={tube.is_measured()} refusal={edit @refusal}/>
       } else {
         // The form starts over when this tube's plan changes, or a piece comes or goes.
         <SawForm
@@ -125,7 +125,7 @@ fn likeliest_piece(work: Progress, tube: Tube) -> Int {
     else panic("a job has pieces")
 }
 
-view TuningForms(note: Note, edit refusal: Objection?) {
+view TuningForms(note: Note, is_measured: Bool, edit refusal: Objection?) {
   live name = name_of(note)
   var hertz = ""
   var length = ""
@@ -150,10 +150,20 @@ view TuningForms(note: Note, edit refusal: Objection?) {
     if @refusal is none { @length = "" }
   }
 
+  // A double click makes one entry, so that one Undo takes it back.
+  fn size_rest(event: PointerEvent) {
+    if event.click_count <= 1 { @refusal = make(:sized_from(note)) }
+  }
+
   <form on.submit={measure()}>
     <Field label="Measured pitch" name={@name} unit="Hz" typed={edit @hertz}/>
     <button aria-label="Enter pitch of {@name}">"Enter pitch"</button>
   </form>
+  if is_measured {
+    <button aria-label="Size the rest from this: {@name}" on.click={size_rest(event)}>
+      "Size the rest from this"
+    </button>
+  }
   <form on.submit={trim()}>
     <Field label="Trimmed length" name={@name} unit="mm" typed={edit @length}/>
     <button aria-label="Enter trim of {@name}">"Enter trim"</button>

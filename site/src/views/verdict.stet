@@ -59,6 +59,12 @@ pub view JobVerdict(work: Progress) {
       "{work.tubes.count(tube => tube.is_sawn())} of {work.tubes.size} tubes sawn."
       if not @lacking.is_empty() { " There's no pipe left for {@lacking.join(", ")}." }
     </p>
+    if work.sizing is some(sizing) {
+      <p id="sizing">
+        "The rest are sized from {name_of(sizing.note)}, "
+        "at {mm(sizing.reading.length)} and {sizing.reading.hertz} Hz."
+      </p>
+    }
     if not @lacking.is_empty() and work.missing_piece() is some(length) {
       <Offer length={length} gain="every tube a place"/>
     }
