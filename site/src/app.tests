@@ -1,6 +1,9 @@
 import json
 import test_tabs { BrowserTab, css, open_tab }
-import ./helpers { card, column, enter, fanfare, open_with, saw, start_cutting, tune_f4 }
+import ./helpers {
+  card, column, enter, fanfare, one_long_piece, open_with, saw, size_from_f4, start_cutting,
+  tune_f4,
+}
 import ./rules/design { Design }
 
 with test_tabs
@@ -93,6 +96,17 @@ test "a job's printout says what's sawn and right, and what's still to saw, and 
   expect tab.texts(css(".print-only"))[0].ends_with("Each tube is cut long by 6 mm, to be trimmed.")
 }
 
+test "a printout has the resized lengths and the measurement in use, and not its button" {
+  set_time_limit(120s)
+  tab = start_cutting(one_long_piece)
+  size_from_f4(tab)
+  tab.set_printing(true)
+  expect column(tab, "Length") == ["657 mm", "589 mm", "540 mm", "510 mm", "468 mm", "441 mm"]
+  expect tab.is_visible("Saw 589 mm from A.")
+  expect tab.is_visible("The rest are sized from F4, at 657 mm and 354.00 Hz.")
+  expect not tab.is_visible("Size the rest from this: F4")
+}
+
 fn fits_phone(tab: BrowserTab) -> Bool {
   boxes = tab.bounding_boxes(css("#job :is(.input, label, select, button, .state, .advice)"))
   boxes.all(box => box.x >= 0.0 and box.width >= 24.0 and box.x + box.width <= 375.0)
@@ -117,6 +131,14 @@ test "on a phone, every entry can be made and every tube's advice read, with no 
   expect fits_phone(tab)
   tab.click("Set the job aside")
   expect tab.is_visible("Bring back design 1") and not tab.overflows_horizontally(css("html"))
+}
+
+test "on a phone, the rest can be sized with no sideways scrolling" {
+  set_time_limit(120s)
+  tab = start_cutting(one_long_piece)
+  tab.resize(375, 700)
+  size_from_f4(tab)
+  expect card(tab, 2)[1] == "Saw 589 mm from A." and fits_phone(tab)
 }
 
 test "a job with the longest and the shortest tubes fits a phone" {

@@ -1,5 +1,5 @@
 import test_tabs { BrowserTab, css, wait }
-import ./helpers { fanfare, open_with, saw, start_cutting }
+import ./helpers { enter, fanfare, open_with, saw, start_cutting }
 import ./rules/design { Design }
 
 with test_tabs
@@ -69,4 +69,17 @@ test "a sawn tube is drawn at its present length" {
   wait(2s)
   lengths = drawn_lengths(tab).sorted()
   expect (lengths[3] / lengths[0]).is_near(800.0 / 400.0, 0.03)
+}
+
+test "a resized tube is drawn at its new length" {
+  set_time_limit(120s)
+  tab = start_cutting(Design { ..fanfare, stock: [9000] })
+  tab.set_frame_rate(10)
+  tab.type("Breeze", "0")
+  tab.click("Mark sawn: A5")
+  enter(tab, "Measured pitch of A5", "1200")
+  tab.click("Size the rest from this: A5")
+  wait(2s)
+  lengths = drawn_lengths(tab).sorted()
+  expect (lengths[3] / lengths[0]).is_near(661.0 / 400.0, 0.03)
 }

@@ -1,6 +1,8 @@
 import random
 import test_tabs { BrowserTab, css, open_tab, wait }
-import ./helpers { accounts, column, enter, fanfare, open_with, tune_f4 }
+import ./helpers {
+  accounts, column, enter, fanfare, one_long_piece, open_with, size_from_f4, start_cutting, tune_f4,
+}
 import ./rules/helpers as rule_helpers { made_possible }
 import ./rules/job { Job }
 
@@ -163,6 +165,15 @@ test "a link opens the same job in another browser, where its entries can be und
   expect column(friend, "Pitch")[0] == "349.2 Hz"
   friend.click("Undo")
   expect column(friend, "Pitch")[0] == "346.0 Hz"
+}
+
+test "a link carries the measurement in use" {
+  set_time_limit(120s)
+  tab = start_cutting(one_long_piece)
+  size_from_f4(tab)
+  friend = open_tab(copied_address(tab), browser: "friend")
+  expect accounts(friend) == accounts(tab) and friend.texts(css("#job")) == tab.texts(css("#job"))
+  expect column(friend, "Length")[1] == "589 mm"
 }
 
 test "a link sets her job aside, even one on the sample" {

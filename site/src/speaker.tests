@@ -1,5 +1,7 @@
 import test_tabs { css, open_tab, wait }
-import ./helpers { column, enter, fanfare, open_with, saw, start_cutting, tune_f4 }
+import ./helpers {
+  column, enter, fanfare, one_long_piece, open_with, saw, size_from_f4, start_cutting, tune_f4,
+}
 import ./rules/design { Design }
 
 type Ear {}
@@ -232,6 +234,19 @@ test "a sawn tube is heard as it now is, after each entry and each Undo"
 
   // A4 is unsawn. F4 is trimmed, then only measured, then only sawn, and then unsawn.
   expect heard() == [440_412, 349_152, 346_000, 342_881, 349_172]
+}
+
+test "a resized tube is heard at its finished length, by the measurement in use"
+    with test_tabs, Speaker = Ear {} {
+  set_time_limit(120s)
+  tab = start_cutting(Design { ..one_long_piece, allowance: 6 })
+  size_from_f4(tab)
+  tab.click("Hear A4")
+  tab.click("Undo")
+  tab.click("Hear A4")
+
+  // F4 was 663 mm when it rang at 354 Hz, so A4 is to be 595 mm.
+  expect heard() == [354_000 * 663 * 663 / (595 * 595), 440_412]
 }
 
 test "the breeze rings every tube of a job, including one that needs pipe"

@@ -1,6 +1,6 @@
 import json
 import test_tabs { BrowserTab, css, open_tab }
-import ../helpers { accounts, column, enter, saw, start_cutting }
+import ../helpers { accounts, column, enter, one_long_piece, saw, size_from_f4, start_cutting }
 import ../rules/design { Design }
 
 with test_tabs
@@ -98,6 +98,19 @@ test "Back to the dials grows a set from what's left, and the job comes back as 
   tab.reload()
   tab.click("Bring back design 1")
   expect job_shown(tab) == before and tab.is_disabled("Mood")
+}
+
+test "Back to the dials goes by the test piece, and the measurement in use stays with the job" {
+  set_time_limit(120s)
+  tab = start_cutting(one_long_piece)
+  size_from_f4(tab)
+  before = job_shown(tab)
+  tab.click("Back to the dials")
+  tab.click("Set the job aside")
+  expect tab.texts(css(".sums b")) == ["A · 5,341 mm"] and column(tab, "Length")[1] == "585 mm"
+  expect (tab.value("Test length"), tab.value("Test pitch")) == ("400", "942.00")
+  tab.click("Bring back design 1")
+  expect job_shown(tab) == before and column(tab, "Length")[1] == "589 mm"
 }
 
 test "with nothing sawn, Back to the dials only unlocks them, and keeps a piece that she added" {
