@@ -56,6 +56,16 @@ pub fn Entry.apply(self, edit work: Progress) {
     if tube.is_sawn() and not @is_about(tube.note) { work.tubes[i] == tube }
   }
 
+  // Nothing is resized unless she asks. Any other entry changes no tube but its own, except to
+  // give it another place.
+  claim if self is not :sized_from(_) {
+    work.sizing == old work.sizing and every i, tube in old work.tubes {
+      if not @is_about(tube.note) {
+        work.tubes[i].length == tube.length and work.tubes[i].pitch == tube.pitch
+      }
+    }
+  }
+
   // No piece is forgotten, or gets back pipe that it has lost.
   claim work.pieces.size >= old work.pieces.size
   claim every i, piece in old work.pieces {

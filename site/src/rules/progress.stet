@@ -218,6 +218,8 @@ pub fn Progress.advice(self, tube: Tube) -> Advice {
 }
 
 fn right_length(constant: Int, note: Note) -> Int {
+  claim result >= 80 and is_right(constant, result, note)
+
   max(pitch.nearest_length(constant, pitch.of_note(note)), shortest_tube)
 }
 
@@ -266,6 +268,11 @@ pub fn Progress.saw(edit self, note: Note, piece: Int, length: Int) {
     @tube_for(note)?.length == length and @tube_for(note)?.stage == Stage.sawn(piece, none)
   }
 
+  // It goes by the measurement in use, so at its finished length it rings just as she heard it.
+  claim if succeeds and old @tube_for(note) is some(before) and @tube_for(note) is some(after) {
+    after.sized_by == @sizing?.reading and (length != before.length or after.pitch == before.pitch)
+  }
+
   at = @position_of(note)
   if @tubes[at].is_sawn() or not (0 <= piece < @pieces.size) { fail Refusal.out_of_date }
   if length < shortest_tube { fail Refusal.too_short }
@@ -286,6 +293,9 @@ pub fn Progress.measure(edit self, note: Note, hertz: Hundredths) {
       and @plan.pipe.test_piece.is_near(hertz, tube.length))
   claim @pieces == old @pieces and @tube_for(note)?.length == old @tube_for(note)?.length
   claim if succeeds { @tube_for(note)?.pitch == 10 * hertz.units }
+  claim if succeeds and @tube_for(note) is some(tube) {
+    tube.stage is :sawn(_, some(own)) and own == Reading { length: tube.length, hertz }
+  }
 
   at = @position_of(note)
   :sawn(piece, _) = @tubes[at].stage else fail Refusal.out_of_date
@@ -316,6 +326,7 @@ pub fn Progress.trim(edit self, note: Note, length: Int) {
   claim succeeds
     == (old @tube_for(note) is some(tube) and tube.is_sawn() and 80 <= length <= tube.length)
   claim @pieces == old @pieces and @tube_for(note)?.stage == old @tube_for(note)?.stage
+  claim @tube_for(note)?.sized_by == old @tube_for(note)?.sized_by
   claim if succeeds { @tube_for(note)?.length == length }
 
   at = @position_of(note)
