@@ -275,3 +275,22 @@ test "a tube that's sized longer than any piece can be needs pipe, and none is o
   expect lengths(work) == [13_431, 11_966, 3000] and places(work) == "-B*"
   expect work.missing_piece() is none
 }
+
+test "the longest tube of the thinnest pipe still has a pitch, by the flattest measurement" {
+  var thin = started(Design {
+    stock: [12_000, 900],
+    test_length: 111,
+    test_hertz: 20.00,
+    kerf: 0,
+    scale: :hirajoshi,
+    mood: :playful,
+    size: 36,
+    count: 3,
+  })
+
+  thin.saw(27, 1, 80)
+  thin.measure(27, 27.23)
+  thin.size_from(27)
+  thin.saw(24, 0, 12_000)
+  expect thin.tubes[0].pitch == 1
+}
