@@ -41,3 +41,36 @@ These follow README.md or an earlier closing note, but could hurt her. The first
 - Hard packings of 8 tubes in 12 pieces, and 30 such jobs in Set aside. Each opened in under a second.
 
 I didn't listen by ear, pause the sound, or try a real phone or another browser.
+
+## 2027-01-08, a second look, of 1d74c0d
+
+I looked where the review above didn't, and found one more bug. It was seen in the built page, in Chromium. The code hasn't changed since that review, so its three bugs are still open.
+
+### Bug
+
+**4. The second half of a double click turns a dial that has come under the pointer, and changes her saved design.**
+- Input, with a mouse: in a window of 1,280 × 720, set the sample's test pitch to 900 Hz. Open a link to the sample with pieces of 3,000 and 2,000 mm, which sets hers aside. Without scrolling, press Discard, and double-click the middle of Cancel.
+- Right: the dialog closes and nothing changes, as with one click. She canceled, and app.tests has the rule that "a double click on any button saves just what one click does".
+- Seen: Mood goes from Serene to Radiant. The last three tubes go from 507, 465 and 438 mm to 465, 414 and 380 mm, and are still so after a reload. There's no message, and a dial has no undo.
+- Input, by touch: at 390 × 844, set the test pitch to 900 Hz, open a link to the untouched sample, and double-tap Bring back, so that Set aside empties.
+- Right: her design comes back as she left it, with 6 tubes.
+- Seen: it comes back with 8 tubes, moved up from F4 to G♯4, and is saved so. The copy with 6 has left Set aside. A double click does the same at widths of 375, 390 and 412.
+
+### For the owner to decide
+
+These could be meant, but could hurt her. They're numbered on from the six above, and the first matters most.
+
+7. **Should a figure that's typed but not entered be passed over without a word?** README.md says that a figure is saved "at Enter or on leaving its field", but leaving Measured pitch or Another saves nothing. With one piece of 6,000 mm, saw F4 and enter 345 Hz by mistake. Type 354, and press Size the rest from this, just below. The field still shows 354, but the rest are sized from 345 Hz, as the line above the cards says. A4 is to be sawn at 582 mm in place of 589, which would spoil it. Likewise, with one piece of 1,800 mm and 2400 typed in Another, Start cutting locks a set that was moved up to D6 for lack of pipe.
+8. **Should Set aside say enough to tell its designs apart?** Two copies of a job, one with a piece of 2,000 mm added and one sized from F4, both read "Serene, Major pentatonic, 1 of 6 tubes sawn", with "3,900 mm of pipe". Two designs that differ only in size read alike too, and Discard can't be undone. A design with one piece of 700 mm is listed as "6 tubes", though its plan has 3.
+9. **Should an old link to her own job say that it's behind?** With three tubes sawn, she opens the link that she copied after the first. The page plans A4 and C5 again, from 1,141 mm of piece A, of which 15 mm is left. The newer job is in Set aside, and she's told only that, as for any link.
+10. **Should Discard it be so near Discard on a phone?** At 390 × 844, with the row a little below the middle of the screen, the one opens under the other. A quick double tap is safe, but two taps 0.4 seconds apart discarded a job for good.
+11. **Should a swipe that starts on a dial scroll the page?** At 375 pixels wide, one that began on Size turned it from 19 to 17, and saved that.
+
+### What I tried
+
+- 500 random designs, in every scale and mood, against a separate model of moving higher and dropping notes. I compared the lengths, pitches, each piece's total, the verdict, the balance of the ring and the striker's size and place, and found no difference. 62 were moved, 49 lost notes and 226 had no plan.
+- Double clicks on the dialogs' buttons, Bring back, Add it, Dismiss and Go to the saw, at up to 13 window sizes. Double taps by emulated touch, a held Enter on Undo and Remove piece, and a drag that's let go outside a dial.
+- The browser's Back, with and without its page cache, after a link and after another tab's cut. Storage that's blocked, and a link with 301 entries.
+- Live sound, measured for 40 seconds at each of three breezes, with 3 tubes and with 8. It never clipped, and it went on at the same rate in a hidden tab and came back after Back. The number pad and shifted digits ring their tubes.
+
+I didn't listen by ear, or try a real phone or another browser.
