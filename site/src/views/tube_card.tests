@@ -277,3 +277,49 @@ test "a tab can't size the rest from a tube that another has scrapped without it
   expect tab.stored(:local, "design") == json.encode(unheard)
   expect refusals(tab) == ["That wasn't used. The job has changed in another tab."]
 }
+
+const measure_first =
+  "It was sawn before the rest were sized. Measure its pitch before you trim it."
+
+// F4 and A4 are sawn 6 mm long, and then the rest are sized from F4.
+fn size_after_two_cuts() -> BrowserTab {
+  tab = start_cutting(Design { ..one_long_piece, allowance: 6 })
+  saw(tab, "F4", 663)
+  saw(tab, "A4", 591)
+  expect card(tab, 2)[1] == "Trim it to 585 mm."
+  enter(tab, "Measured pitch of F4", "347.62")
+  tab.click("Size the rest from this: F4")
+  tab
+}
+
+test "a tube that was sawn before the rest were sized is to be measured, on paper too" {
+  set_time_limit(120s)
+  tab = size_after_two_cuts()
+  asking: List<Text> = ["It's 591 mm, from A. It rings at 431.5 Hz, 34¢ flat.", measure_first]
+  expect card(tab, 2) == asking
+  tab.set_printing(true)
+  expect card(tab, 2) == asking and column(tab, "Hole")[1] == "132 mm"
+  tab.set_printing(false)
+  tab.click("Undo")
+  expect card(tab, 2)[1] == "Trim it to 585 mm."
+}
+
+test "a tube that's to be measured can be trimmed, and isn't then called right or too short" {
+  set_time_limit(120s)
+  tab = size_after_two_cuts()
+  for length in [585, 580] {
+    enter(tab, "Trimmed length of A4", "{length}")
+    expect column(tab, "Length")[1] == "{length} mm" and card(tab, 2)[1] == measure_first
+  }
+}
+
+test "sizing the rest again leaves advice only to the tubes that are measured" {
+  set_time_limit(120s)
+  tab = size_after_two_cuts()
+  saw(tab, "C5", 546)
+  expect card(tab, 3)[1] == "Trim it to 540 mm."
+  enter(tab, "Measured pitch of A4", "437.5")
+  expect card(tab, 2)[1] == "Trim it to 589 mm."
+  tab.click("Size the rest from this: A4")
+  expect card(tab, 3)[1] == measure_first and card(tab, 1)[1] == "Trim it to 661 mm."
+}
