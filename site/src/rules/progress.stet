@@ -93,6 +93,19 @@ spec fn Tube.measured(self, test_piece: TestPiece) -> Int {
   }
 }
 
+// The best that's known of a tube's pipe: its own measurement, or else the one in use, or else the
+// test piece.
+spec fn Progress.best_known(self, tube: Tube) -> Int {
+  if tube.stage is :sawn(_, some(own)) {
+    10 * own.hertz.units * own.length * own.length
+  } else if @sizing?.reading is some(in_use) {
+    10 * in_use.hertz.units * in_use.length * in_use.length
+  } else {
+    10 * @plan.pipe.test_piece.hertz.units * @plan.pipe.test_piece.length
+      * @plan.pipe.test_piece.length
+  }
+}
+
 spec fn Tube.rings_true(self, test_piece: TestPiece) -> Bool {
   @pitch * (@length * @length) <= @measured(test_piece) < (@pitch + 1) * (@length * @length)
 }
@@ -207,6 +220,9 @@ pub fn Progress.advice(self, tube: Tube) -> Advice {
     pitch.is_nearest(tube.measured(@plan.pipe.test_piece), nearest, pitch.of_note(tube.note))
       and wanted == max(nearest, 80)
   }
+
+  // It never goes by a measurement that she has since replaced.
+  claim is_right(@best_known(tube), wanted, tube.note)
 
   // She's never told to trim a tube that it wouldn't shorten, or that a long one is too short.
   claim if result is :trim_to(length) { 80 <= length < tube.length }
