@@ -170,8 +170,12 @@ fn Model.check(self, before: Progress, work: Progress) {
       == (tube.note, length, tube.sawn is not none)
     expect pitch.in_hertz(found.pitch).is_near(hertz_at(tube.test, length), 0.0011)
 
+    is_outdated = not tube.is_measured and tube.test != (@in_use?.1 else test_of(@chosen))
+    expect (work.advice(found) == :measure_first) == is_outdated
+
     over = length - right_length(tube.test, tube.note)
     expect match work.advice(found) {
+      :measure_first => tube.sawn is not none
       :trim_to(right) => over > 0 and right == length - over
       :right => over == 0
       :short_by(lacking) => over < 0 and lacking == -over

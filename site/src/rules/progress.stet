@@ -42,7 +42,7 @@ pub type Refusal =
   | no_room
   | out_of_date
 
-pub type Advice = trim_to(length: Int) | right | short_by(lacking: Int)
+pub type Advice = measure_first | trim_to(length: Int) | right | short_by(lacking: Int)
 
 pub type Progress {
   pub readonly plan: Plan,
@@ -209,25 +209,30 @@ pub fn Progress.leftovers(self, with_tubes: Bool) -> Stock {
 }
 
 pub fn Progress.advice(self, tube: Tube) -> Advice {
+  // She's asked to measure just those tubes that go by neither their own pitch nor the one in use.
+  claim (result == :measure_first)
+    == (tube.stage is not :sawn(_, some(_)) and tube.sized_by != @sizing?.reading)
+
   // The right length is the nearest whole millimeter for the note, and at least 80.
   spec wanted = match result {
     :trim_to(length) => length
-    :right => tube.length
+    :measure_first | :right => tube.length
     :short_by(lacking) => tube.length + lacking
   }
 
-  claim any nearest: Int {
+  claim result == :measure_first or any nearest: Int {
     pitch.is_nearest(tube.measured(@plan.pipe.test_piece), nearest, pitch.of_note(tube.note))
       and wanted == max(nearest, 80)
   }
 
   // It never goes by a measurement that she has since replaced.
-  claim is_right(@best_known(tube), wanted, tube.note)
+  claim result == :measure_first or is_right(@best_known(tube), wanted, tube.note)
 
   // She's never told to trim a tube that it wouldn't shorten, or that a long one is too short.
   claim if result is :trim_to(length) { 80 <= length < tube.length }
   claim if result is :short_by(lacking) { lacking > 0 }
 
+  if not tube.is_measured() and tube.sized_by != @sizing?.reading { return :measure_first }
   right = right_length(tube.constant(@plan.pipe.test_piece), tube.note)
   if tube.length > right { return :trim_to(right) }
   if tube.length < right { :short_by(right - tube.length) } else { :right }

@@ -231,7 +231,12 @@ test "a sawn tube keeps the measurement that it was sawn by, whichever is used l
 
   // A4 goes by the test piece, C5 by 354 Hz, and D5 by 340 Hz.
   expect work.tubes[1..4].map(tube => (tube.length, tube.pitch, work.advice(tube)))
-    == [(585, 440_412, :right), (540, 524_018, :right), (500, 587_042, :right)]
+    == [(585, 440_412, :measure_first), (540, 524_018, :measure_first), (500, 587_042, :right)]
+
+  // C5 is advised again once the measurement that it goes by is back in use.
+  work.measure(f4, 354.00)
+  work.size_from(f4)
+  expect work.tubes[1..3].map(tube => work.advice(tube)) == [:measure_first, :right]
 }
 
 test "tubes that no longer fit need pipe, and get it back if they're sized shorter" {

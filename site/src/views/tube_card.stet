@@ -84,6 +84,8 @@ fn advice_for(work: Progress, tube: Tube) -> Text {
     :planned(piece) => "Saw {mm(work.saw_length(tube))} from {piece_name(piece)}."
     :needs_pipe => "Find more pipe, and saw {mm(work.saw_length(tube))}."
     :sawn(..) => match work.advice(tube) {
+      :measure_first =>
+        "It was sawn before the rest were sized. Measure its pitch before you trim it."
       :trim_to(length) => "Trim it to {mm(length)}."
       :right => "It's right."
       :short_by(lacking) => "It's {mm(lacking)} too short."
