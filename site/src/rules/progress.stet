@@ -228,6 +228,11 @@ pub fn Progress.advice(self, tube: Tube) -> Advice {
   // It never goes by a measurement that she has since replaced.
   claim result == :measure_first or is_right(@best_known(tube), wanted, tube.note)
 
+  // A tube is called right only if no other whole length is nearer to its note's.
+  claim if result == :right {
+    pitch.is_nearest(@best_known(tube), tube.length, pitch.of_note(tube.note))
+  }
+
   // She's never told to trim a tube that it wouldn't shorten, or that a long one is too short.
   claim if result is :trim_to(length) { 80 <= length < tube.length }
   claim if result is :short_by(lacking) { lacking > 0 }
