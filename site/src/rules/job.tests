@@ -64,11 +64,13 @@ fn test_of(chosen: Design) -> (Int, F64) {
 
 fn hertz_at(test: (Int, F64), length: Int) -> F64 { test.1 * (F64(test.0) / F64(length)).powi(2) }
 
-fn right_length(test: (Int, F64), note: Int) -> Int {
+fn nearest_length(test: (Int, F64), note: Int) -> Int {
   wanted = (440.0 * (F64(note - 69) / 12.0).exp2()).round_to(3)
   exact = F64(test.0) * (test.1 / wanted).sqrt()
-  max((exact + 1e-10).round().to_int_clamped(), 80)
+  (exact + 1e-10).round().to_int_clamped()
 }
+
+fn right_length(test: (Int, F64), note: Int) -> Int { max(nearest_length(test, note), 80) }
 
 fn Model.to_saw(self, note: Int) -> ModelTube {
   test = @in_use?.1 else test_of(@chosen)
@@ -172,12 +174,15 @@ fn Model.check(self, before: Progress, work: Progress) {
 
     is_outdated = not tube.is_measured and tube.test != (@in_use?.1 else test_of(@chosen))
     expect (work.advice(found) == :measure_first) == is_outdated
+    is_flat = nearest_length(tube.test, tube.note) < 80 and not is_outdated
+    expect work.stays_flat(found) == is_flat
 
     over = length - right_length(tube.test, tube.note)
     expect match work.advice(found) {
       :measure_first => tube.sawn is not none
       :trim_to(right) => over > 0 and right == length - over
-      :right => over == 0
+      :right => over == 0 and not is_flat
+      :at_shortest => over == 0 and is_flat
       :short_by(lacking) => over < 0 and lacking == -over
     }
   }

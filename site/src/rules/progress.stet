@@ -42,7 +42,13 @@ pub type Refusal =
   | no_room
   | out_of_date
 
-pub type Advice = measure_first | trim_to(length: Int) | right | short_by(lacking: Int)
+// `at_shortest` is a tube that's still flat, but would be too short to hang if it were trimmed.
+pub type Advice =
+  | measure_first
+  | trim_to(length: Int)
+  | right
+  | at_shortest
+  | short_by(lacking: Int)
 
 pub type Progress {
   pub readonly plan: Plan,
@@ -216,7 +222,7 @@ pub fn Progress.advice(self, tube: Tube) -> Advice {
   // The right length is the nearest whole millimeter for the note, and at least 80.
   spec wanted = match result {
     :trim_to(length) => length
-    :measure_first | :right => tube.length
+    :measure_first | :right | :at_shortest => tube.length
     :short_by(lacking) => tube.length + lacking
   }
 
@@ -233,14 +239,32 @@ pub fn Progress.advice(self, tube: Tube) -> Advice {
     pitch.is_nearest(@best_known(tube), tube.length, pitch.of_note(tube.note))
   }
 
+  claim if result == :at_shortest { tube.length == 80 and @stays_flat(tube) }
+
   // She's never told to trim a tube that it wouldn't shorten, or that a long one is too short.
   claim if result is :trim_to(length) { 80 <= length < tube.length }
   claim if result is :short_by(lacking) { lacking > 0 }
 
-  if not tube.is_measured() and tube.sized_by != @sizing?.reading { return :measure_first }
+  if @is_outdated(tube) { return :measure_first }
   right = right_length(tube.constant(@plan.pipe.test_piece), tube.note)
   if tube.length > right { return :trim_to(right) }
-  if tube.length < right { :short_by(right - tube.length) } else { :right }
+  if tube.length < right { return :short_by(right - tube.length) }
+  if @stays_flat(tube) { :at_shortest } else { :right }
+}
+
+// Whether a tube's note needs one that's too short to hang. That isn't said of a tube that she's
+// asked to measure first.
+pub fn Progress.stays_flat(self, tube: Tube) -> Bool {
+  // The nearest whole millimeter is under 80 if the note is still higher than 79.5 mm rings.
+  claim result
+    == (4 * @best_known(tube) < 159 * 159 * pitch.of_note(tube.note) and not @is_outdated(tube))
+
+  nearest = pitch.nearest_length(tube.constant(@plan.pipe.test_piece), pitch.of_note(tube.note))
+  nearest < shortest_tube and not @is_outdated(tube)
+}
+
+fn Progress.is_outdated(self, tube: Tube) -> Bool {
+  not tube.is_measured() and tube.sized_by != @sizing?.reading
 }
 
 fn right_length(constant: Int, note: Note) -> Int {

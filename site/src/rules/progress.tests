@@ -134,7 +134,7 @@ test "a tube is never to be trimmed under 80 mm" {
   work.measure(note, 250.00)
   expect work.advice(work.tubes[2]) == :trim_to(80)
   work.trim(note, 80)
-  expect work.advice(work.tubes[2]) == :right
+  expect work.advice(work.tubes[2]) == :at_shortest
 }
 
 test "a scrapped tube is a piece of its present length, and its measurement is forgotten" {
@@ -261,7 +261,16 @@ test "no tube is sized under 80 mm, and one that's held there rings as that leng
   work.size_from(60)
   expect work.tubes[1..].map(tube => (tube.length, tube.pitch)) == [(80, 328_125), (80, 328_125)]
   work.saw(67, 0, 80)
-  expect work.advice(work.tubes[2]) == :right
+  expect work.advice(work.tubes[2]) == :at_shortest
+}
+
+test "a tube whose note rounds to 80 mm is right at that, and one that rounds to 79 stays flat" {
+  // G4 is 391.995 Hz, which is 79.5 mm of a pipe whose 80 mm rings at 387.11 Hz.
+  (units, advice, is_flat) = each((38_712, Advice.right, false), (38_710, Advice.at_shortest, true))
+  var work = started(Design { test_length: 92, test_hertz: 349.23, size: 0, count: 3 })
+  work.saw(67, 0, 80)
+  work.measure(67, Hundredths.units(units))
+  expect (work.advice(work.tubes[2]), work.stays_flat(work.tubes[2])) == (advice, is_flat)
 }
 
 test "a tube that's sized longer than any piece can be needs pipe, and none is offered" {

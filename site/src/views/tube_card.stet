@@ -11,6 +11,7 @@ import ../rules/progress { Progress, Refusal, Tube }
 import ./words { mm, piece_name }
 
 const whole_millimeters = "A length is in whole millimeters."
+const stays_flat = "Its note needs a tube too short to hang, so it will ring flat."
 
 // Why an entry wasn't used. It may be true only of the job as it then stood.
 data Objection { reason: Text, job: Job? }
@@ -80,7 +81,7 @@ fn state_of(tube: Tube) -> Text {
 }
 
 fn advice_for(work: Progress, tube: Tube) -> Text {
-  match tube.stage {
+  step = match tube.stage {
     :planned(piece) => "Saw {mm(work.saw_length(tube))} from {piece_name(piece)}."
     :needs_pipe => "Find more pipe, and saw {mm(work.saw_length(tube))}."
     :sawn(..) => match work.advice(tube) {
@@ -88,9 +89,12 @@ fn advice_for(work: Progress, tube: Tube) -> Text {
         "It was sawn before the rest were sized. Measure its pitch before you trim it."
       :trim_to(length) => "Trim it to {mm(length)}."
       :right => "It's right."
+      :at_shortest => return stays_flat
       :short_by(lacking) => "It's {mm(lacking)} too short."
     }
   }
+
+  if work.stays_flat(tube) { "{step} {stays_flat}" } else { step }
 }
 
 view SawForm(work: Progress, tube: Tube, edit refusal: Objection?) {

@@ -324,7 +324,7 @@ test "sizing the rest again leaves advice only to the tubes that are measured" {
   expect card(tab, 3)[1] == measure_first and card(tab, 1)[1] == "Trim it to 661 mm."
 }
 
-const stays_flat = "Its note needs a tube too short to hang, so it will ring flat."
+const why_flat = "Its note needs a tube too short to hang, so it will ring flat."
 
 // The notes are C4, E4, G4 and A4. By what she measures, they're 96, 85, 78 and 74 mm.
 fn size_thin_pipe(tab: BrowserTab) {
@@ -341,13 +341,13 @@ test "a tube that's held at 80 mm says why it's flat, and isn't called right" {
   size_thin_pipe(tab)
   expect card(tab, 2)[1] == "Saw 85 mm from A."
   expect card(tab, 3)
-    == ["It will be 80 mm. It rings at 375.0 Hz, 77¢ flat.", "Saw 80 mm from A. {stays_flat}"]
+    == ["It will be 80 mm. It rings at 375.0 Hz, 77¢ flat.", "Saw 80 mm from A. {why_flat}"]
   expect card(tab, 4)
-    == ["It will be 80 mm. It rings at 375.0 Hz, 277¢ flat.", "Saw 80 mm from A. {stays_flat}"]
+    == ["It will be 80 mm. It rings at 375.0 Hz, 277¢ flat.", "Saw 80 mm from A. {why_flat}"]
   saw(tab, "A4", 80)
-  expect card(tab, 4) == ["It's 80 mm, from A. It rings at 375.0 Hz, 277¢ flat.", stays_flat]
+  expect card(tab, 4) == ["It's 80 mm, from A. It rings at 375.0 Hz, 277¢ flat.", why_flat]
   saw(tab, "G4", 86)
-  expect card(tab, 3)[1] == "Trim it to 80 mm. {stays_flat}"
+  expect card(tab, 3)[1] == "Trim it to 80 mm. {why_flat}"
 }
 
 test "a tube that's to be measured isn't said to stay flat until it has been" {
@@ -359,5 +359,5 @@ test "a tube that's to be measured isn't said to stay flat until it has been" {
   tab.click("Size the rest from this: C4")
   expect card(tab, 4)[1] == measure_first
   enter(tab, "Measured pitch of A4", "375")
-  expect card(tab, 4)[1] == stays_flat
+  expect card(tab, 4)[1] == why_flat
 }
