@@ -70,3 +70,6 @@ pub fn size_from_f4(tab: BrowserTab) {
   enter(tab, "Measured pitch of F4", "354")
   tab.click("Size the rest from this: F4")
 }
+
+// What the page says in the job's section about a press that it hasn't carried out.
+pub fn refusals(tab: BrowserTab) -> List<Text> { tab.texts(css("#job [role=alert]")) }

@@ -1,6 +1,8 @@
 import json
 import test_tabs { BrowserTab, css, open_tab }
-import ../helpers { accounts, column, enter, one_long_piece, saw, size_from_f4, start_cutting }
+import ../helpers {
+  accounts, column, enter, one_long_piece, open_with, refusals, saw, size_from_f4, start_cutting,
+}
 import ../rules/design { Design }
 
 with test_tabs
@@ -179,4 +181,19 @@ test "cuts that there was no room to save aren't lost by going back to the dials
   tab.click("Back to the dials")
   tab.click("Set the job aside")
   expect tab.has_text(css("#shelf li"), "2 of 6 tubes sawn")
+}
+
+const add_or_clear = "No job was started. Under Your pipe, enter or clear the length in Another."
+
+test "no job starts while Another holds a length" {
+  set_time_limit(120s)
+  tab = open_with(Design { stock: [1800] })
+  tab.type("Length of another piece", "2400")
+  tab.click("Start cutting")
+  expect not tab.is_disabled("Mood") and refusals(tab) == [add_or_clear]
+  expect tab.value("Length of another piece") == "2400"
+  tab.click("Add piece")
+  expect refusals(tab) == []
+  tab.click("Start cutting")
+  expect tab.texts(css("#job h3")) == ["1 · F4", "2 · A4", "3 · C5", "4 · D5", "5 · F5", "6 · G5"]
 }

@@ -1,13 +1,11 @@
 import json
 import test_tabs { BrowserTab, css, open_tab }
 import ../helpers {
-  accounts, card, column, enter, one_long_piece, saw, size_from_f4, start_cutting,
+  accounts, card, column, enter, one_long_piece, refusals, saw, size_from_f4, start_cutting,
 }
 import ../rules/design { Design }
 
 with test_tabs
-
-fn refusals(tab: BrowserTab) -> List<Text> { tab.texts(css("#job [role=alert]")) }
 
 test "a tube that's sawn as planned takes its pipe, and the others stay where they were" {
   set_time_limit(120s)
@@ -360,4 +358,23 @@ test "a tube that's to be measured isn't said to stay flat until it has been" {
   expect card(tab, 4)[1] == measure_first
   enter(tab, "Measured pitch of A4", "375")
   expect card(tab, 4)[1] == why_flat
+}
+
+const enter_or_clear = "Nothing was resized. Enter or clear Measured pitch first."
+
+test "the rest aren't sized from a tube while its Measured pitch holds anything else" {
+  set_time_limit(120s)
+  typed = each("354", "about 354")
+  tab = start_cutting(one_long_piece)
+  saw(tab, "F4", 657)
+  enter(tab, "Measured pitch of F4", "345")
+  before = tab.stored(:local, "design")
+  tab.type("Measured pitch of F4", typed)
+  tab.click("Size the rest from this: F4")
+  expect tab.stored(:local, "design") == before and column(tab, "Length")[1] == "585 mm"
+  expect tab.value("Measured pitch of F4") == typed and refusals(tab) == [enter_or_clear]
+  enter(tab, "Measured pitch of F4", "354")
+  expect refusals(tab) == []
+  tab.click("Size the rest from this: F4")
+  expect column(tab, "Length")[1] == "589 mm"
 }
