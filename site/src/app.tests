@@ -1,8 +1,8 @@
 import json
 import test_tabs { BrowserTab, css, open_tab }
 import ./helpers {
-  card, column, enter, fanfare, one_long_piece, open_with, saw, size_from_f4, start_cutting,
-  tune_f4,
+  card, column, enter, fanfare, one_long_piece, open_with, refusals, reload_with, saw, size_from_f4,
+  start_cutting, tune_f4,
 }
 import ./rules/design { Design }
 
@@ -186,4 +186,46 @@ test "random use never breaks a job" {
   tab.set_frame_rate(2)
   tune_f4(tab)
   tab.run_random_steps(60)
+}
+
+// Each field that takes a whole number, and another number for it. `screen` writes a field as
+// `<Name: "400">`, and marks one that's disabled.
+fn retypings(tab: BrowserTab) -> List<(Text, Text)> {
+  tab.screen().split('<').list()[1..].filter_map(part => {
+    (field, rest) = part.cut('>').0.cut_text(": \"")
+    shown = try (try rest).strip_suffix("\"")
+    figure = if shown == "" { 354 } else { 1 + try shown.cut('.').0.to_int() }
+    (Text(field), "{figure}")
+  })
+}
+
+test "whatever she has typed, a button that commits her either goes by it or waits for it" {
+  set_time_limit(5m)
+  (button, outcome) = each(("Start cutting", ".sums"), ("Size the rest from this: F4", "#sizing"))
+  tab = open_with(Design { stock: [1800, 1200], count: 3 })
+  if button != "Start cutting" {
+    tab.click("Start cutting")
+    saw(tab, "F4", 657)
+    enter(tab, "Measured pitch of F4", "345")
+  }
+
+  before = tab.stored(:local, "design")
+  fields = retypings(tab).filter(((field, _)) => not field.starts_with("Piece for"))
+  expect fields.has(("Length of another piece", "354"))
+  passed_over = fields.filter(((field, typed)) => {
+    reload_with(tab, "design", before else "")
+    tab.type(field, typed)
+    tab.click(button)
+    if tab.stored(:local, "design") == before {
+      return tab.value(field) != typed or refusals(tab).is_empty()
+    }
+
+    unentered = tab.texts(css(outcome))
+    reload_with(tab, "design", before else "")
+    enter(tab, field, typed)
+    tab.click(button)
+    tab.texts(css(outcome)) != unentered
+  })
+
+  expect passed_over == []
 }

@@ -1,7 +1,7 @@
 import codec
 import json
 import test_tabs { BrowserTab, css, open_tab, wait }
-import ./helpers { column, enter, fanfare }
+import ./helpers { column, enter, fanfare, reload_with }
 
 with test_tabs
 
@@ -9,11 +9,6 @@ const cut_off = `{"stock":[2400,950],"test_len`
 
 const design_notice = "Your saved design couldn't be read, so these are the sample's figures. "
   + "Enter your own pipe and test piece before you saw."
-
-fn reload_with(tab: BrowserTab, key: Str, text: Str) {
-  tab.store(:local, key, text, is_heard: false)
-  tab.reload()
-}
 
 fn open_saved(key: Str, text: Str) -> BrowserTab {
   tab = open_tab("/")

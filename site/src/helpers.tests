@@ -21,6 +21,11 @@ pub fn open_with(saved: Design) -> BrowserTab {
   tab
 }
 
+pub fn reload_with(tab: BrowserTab, key: Str, text: Str) {
+  tab.store(:local, key, text, is_heard: false)
+  tab.reload()
+}
+
 pub fn enter(tab: BrowserTab, field: Str, text: Str) {
   tab.type(field, text)
   tab.press_in(field, "enter")
