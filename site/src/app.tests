@@ -229,3 +229,28 @@ test "whatever she has typed, a button that commits her either goes by it or wai
 
   expect passed_over == []
 }
+
+test "a button at the foot of the window says why it waits where she can see that" {
+  set_time_limit(120s)
+  (width, height) = each((375, 700), (1280, 720))
+  (button, field) = each(
+    ("Start cutting", "Length of another piece"),
+    ("Size the rest from this: F4", "Measured pitch of F4"),
+  )
+
+  tab = open_with(one_long_piece)
+  tab.resize(width, height)
+  if button != "Start cutting" {
+    tab.click("Start cutting")
+    size_from_f4(tab)
+  }
+
+  tab.type(field, "350")
+  tab.hover(button)
+  box = tab.bounding_box(button)
+  tab.scroll_by(button, 0.0, box.y + box.height - F64(height))
+  expect tab.bounding_box(button).y > F64(height - 60)
+  tab.click(button)
+  said = tab.bounding_box(css("#job [role=alert]"))
+  expect said.y >= 0.0 and said.y + said.height <= F64(height)
+}

@@ -6,8 +6,10 @@ import ../bench
 import ../rules/job { Entry, Job }
 import ../rules/pitch { name_of }
 import ../rules/progress { Progress }
+import ./pipe_form
 import ./tube_card { TubeCard }
 import ./verdict { JobVerdict }
+import ./wary_button { WaryButton }
 import ./words { mm, piece_name }
 
 pub view AtTheSaw(work: Progress) {
@@ -27,10 +29,26 @@ pub view AtTheSaw(work: Progress) {
         "The dials are locked meanwhile, so the notes stay put."
       </p>
       <div class="row">
-        <button class="primary" on.click={bench.start_cutting()}>"Start cutting"</button>
+        <WaryButton
+          class="primary"
+          message_id="not-started"
+          obstacles={obstacles_to_cutting()}
+          on.press={bench.start_cutting()}
+        >
+          "Start cutting"
+        </WaryButton>
       </div>
     }
   </section>
+}
+
+fn obstacles_to_cutting() -> List<Text> {
+  var obstacles = List<Text>()
+  if pipe_form.has_unentered_piece {
+    obstacles.push("No job was started. Under Your pipe, enter or clear the length in Another.")
+  }
+
+  obstacles
 }
 
 view Tools(work: Progress, job: Job) {

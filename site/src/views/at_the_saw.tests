@@ -197,3 +197,20 @@ test "no job starts while Another holds a length" {
   tab.click("Start cutting")
   expect tab.texts(css("#job h3")) == ["1 · F4", "2 · A4", "3 · C5", "4 · D5", "5 · F5", "6 · G5"]
 }
+
+test "a job starts once Another is cleared, or has made way for a twelfth piece" {
+  set_time_limit(120s)
+  eleven = Design { stock: List.filled(11, design.PieceLength(700)) }
+  tab = open_with(eleven)
+  tab.type("Length of another piece", "2400")
+  tab.click("Start cutting")
+  if each(true, false) {
+    tab.type("Length of another piece", "")
+  } else {
+    tab.store(:local, "design", json.encode(Design { ..eleven, stock: eleven.stock + [700] }))
+  }
+
+  expect refusals(tab) == []
+  tab.click("Start cutting")
+  expect tab.is_disabled("Mood")
+}

@@ -11,6 +11,11 @@ import ../rules/plan { Allowance, Kerf }
 import ../rules/tone { Metal }
 import ./words
 
+// What she has typed in Another. That field is only there while there's room for a piece.
+var another = ""
+live has_room = bench.stock.size < most_pieces
+pub live has_unentered_piece = @has_room and not @another.is_blank()
+
 pub view PipeForm() {
   <section class="screen-only">
     <h2>"Your pipe"</h2>
@@ -44,7 +49,7 @@ view Stock() {
     <h3>"Lengths on hand"</h3>
     <div class="fields" tabindex="-1">
       for piece, length in bench.stock key piece { <Piece piece={piece} length={length}/> }
-      if bench.stock.size < most_pieces { <AnotherPiece/> }
+      if @has_room { <AnotherPiece/> }
     </div>
     if bench.is_cutting {
       <p class="muted">"These are locked. The cutting plan has what's left of each."</p>
@@ -85,11 +90,9 @@ view Piece(piece: Int, length: Int) {
 }
 
 view AnotherPiece() {
-  var typed = ""
-
   fn add() {
-    bench.add_piece(read_piece(@typed) else return)
-    @typed = ""
+    bench.add_piece(read_piece(@another) else return)
+    @another = ""
   }
 
   <form on.submit={add()}>
@@ -98,7 +101,7 @@ view AnotherPiece() {
         aria-label="Length of another piece"
         placeholder="Another"
         inputmode="numeric"
-        value={edit @typed}
+        value={edit @another}
       />
       <span>"mm"</span>
       <button class="ghost icon small" aria-label="Add piece"><Icon name={icons.plus}/></button>

@@ -8,6 +8,7 @@ import ../rules/job { Entry, Job }
 import ../rules/pitch { Note, name_of }
 import ../rules/plan { shortest_tube }
 import ../rules/progress { Progress, Refusal, Tube }
+import ./wary_button { WaryButton }
 import ./words { mm, piece_name }
 
 const whole_millimeters = "A length is in whole millimeters."
@@ -135,6 +136,11 @@ view TuningForms(note: Note, is_measured: Bool, edit refusal: Objection?) {
   live name = name_of(note)
   var hertz = ""
   var length = ""
+  live obstacles: List<Text> = if @hertz.is_blank() {
+    []
+  } else {
+    ["Nothing was resized. Enter or clear Measured pitch first."]
+  }
 
   fn measure() {
     @refusal = if entry.hundredths(@hertz) is some(measured) {
@@ -156,19 +162,19 @@ view TuningForms(note: Note, is_measured: Bool, edit refusal: Objection?) {
     if @refusal is none { @length = "" }
   }
 
-  // A double click makes one entry, so that one Undo takes it back.
-  fn size_rest(event: PointerEvent) {
-    if event.click_count <= 1 { @refusal = make(:sized_from(note)) }
-  }
-
   <form on.submit={measure()}>
     <Field label="Measured pitch" name={@name} unit="Hz" typed={edit @hertz}/>
     <button aria-label="Enter pitch of {@name}">"Enter pitch"</button>
   </form>
   if is_measured {
-    <button aria-label="Size the rest from this: {@name}" on.click={size_rest(event)}>
+    <WaryButton
+      aria-label="Size the rest from this: {@name}"
+      message_id="not-sized-{note}"
+      obstacles={@obstacles}
+      on.press={@refusal = make(:sized_from(note))}
+    >
       "Size the rest from this"
-    </button>
+    </WaryButton>
   }
   <form on.submit={trim()}>
     <Field label="Trimmed length" name={@name} unit="mm" typed={edit @length}/>

@@ -1,0 +1,1 @@
+div { scroll-margin: 1rem }
