@@ -1,7 +1,7 @@
 import codec
 import json
 import test_tabs { BrowserTab, css, open_tab, wait }
-import ./helpers { column, enter, fanfare, reload_with }
+import ./helpers { column, enter, fanfare, refusals, reload_with }
 
 with test_tabs
 
@@ -152,4 +152,27 @@ test "a job that's impossible gives the sample and the notice" {
   expect notices(tab) == [] and column(tab, "From")[1] == "C, sawn"
   reload_with(tab, "design", `{"job":JOB}`.replace("JOB", job.replace("898", "899")))
   expect notices(tab) == [design_notice] and tab.is_visible("Start cutting")
+}
+
+const own_figures = "No job was started, since these are the sample's figures. "
+  + "Enter your own, or dismiss the notice at the top of the page."
+
+test "no job starts until the notice is dismissed" {
+  set_time_limit(120s)
+  tab = open_saved("design", cut_off)
+  for _ in 0..2 {
+    tab.click("Start cutting")
+    expect not tab.is_disabled("Mood") and refusals(tab) == [own_figures]
+    expect notices(tab) == [design_notice] and tab.stored(:local, "design") == cut_off
+    tab.set_printing(true)
+    expect tab.is_visible(design_notice)
+    tab.set_printing(false)
+    tab.reload()
+  }
+
+  tab.click("Start cutting")
+  tab.click("Dismiss")
+  expect refusals(tab) == []
+  tab.click("Start cutting")
+  expect tab.is_disabled("Mood")
 }
