@@ -1,7 +1,7 @@
 import json
 import test_tabs { BrowserTab, css, open_tab }
 import ./helpers {
-  card, column, enter, fanfare, one_long_piece, open_with, refusals, reload_with, saw, size_from_f4,
+  card, column, enabled_buttons, enter, fanfare, one_long_piece, open_with, refusals, reload_with, saw, size_from_f4,
   start_cutting, tune_f4,
 }
 import ./rules/design { Design }
@@ -56,9 +56,7 @@ test "a double click on any button saves just what one click does" {
   tab = open_tab("/")
   fill_page(tab)
 
-  // `screen` writes each button as "[Major]" or "[Major, on]".
-  buttons =
-    tab.screen().split('[').list()[1..].map(part => Text(part.cut(']').0.replace(", on", "")))
+  buttons = enabled_buttons(tab)
   expect buttons.has("Add it") and buttons.has("Bring back design 2")
   unlike = buttons.filter(button => {
     saved_after(tab, () => tab.double_click(button)) != saved_after(tab, () => tab.click(button))

@@ -1,7 +1,7 @@
 import codec
 import json
 import test_tabs { BrowserTab, css, open_tab, wait }
-import ./helpers { column, enter, fanfare, refusals, reload_with }
+import ./helpers { column, enabled_buttons, enter, fanfare, refusals, reload_with }
 
 with test_tabs
 
@@ -103,6 +103,20 @@ test "the notice outlasts whatever leaves the design as it is, and is printed" {
   tab.reload()
   tab.set_printing(true)
   expect tab.is_visible(design_notice)
+}
+
+test "no button but Dismiss takes the notice away and leaves the sample's figures" {
+  set_time_limit(5m)
+  tab = open_saved("design", cut_off)
+  (sample, buttons) = (figures(tab), enabled_buttons(tab))
+  expect buttons.has("Start cutting")
+  hiding = buttons.filter(button => {
+    reload_with(tab, "design", cut_off)
+    tab.click(button)
+    notices(tab) != [design_notice] and figures(tab) == sample and tab.count(css(".piece")) == 3
+  })
+
+  expect hiding == ["Dismiss"]
 }
 
 test "a notice that's dismissed is back on a later visit" {

@@ -31,6 +31,13 @@ pub fn enter(tab: BrowserTab, field: Str, text: Str) {
   tab.press_in(field, "enter")
 }
 
+// `screen` writes each button as "[Major]", "[Major, on]" or "[Major, disabled]".
+pub fn enabled_buttons(tab: BrowserTab) -> List<Text> {
+  tab.screen().split('[').list()[1..]
+    .map(part => Text(part.cut(']').0.replace(", on", "")))
+    .filter(button => not button.ends_with(", disabled"))
+}
+
 // The cells under a heading in the table of tubes.
 pub fn column(tab: BrowserTab, heading: Str) -> List<Text> {
   at = tab.texts(css(".tubes thead th")).find(heading) else panic("no such column")
