@@ -13,6 +13,18 @@ live shelf = storage.slot("shelf", List<Design>(), from_text: saving.read_shelf)
 pub live is_design_unreadable = @saved.is_unreadable and @chosen == Design {}
 pub live is_shelf_unreadable = @shelf.is_unreadable and @set_aside.is_empty()
 
+var is_design_notice_dismissed = false
+pub live has_design_notice = @is_design_unreadable and not @is_design_notice_dismissed
+
+pub fn dismiss_design_notice() { @is_design_notice_dismissed = true }
+
+// She's told afresh if the sample has to stand in again.
+task renew_design_notice {
+  run while not @is_design_unreadable
+
+  @is_design_notice_dismissed = false
+}
+
 // The designs that made way for another, oldest first.
 pub live set_aside = @shelf.value
 

@@ -44,6 +44,13 @@ pub view AtTheSaw(work: Progress) {
 
 fn obstacles_to_cutting() -> List<Text> {
   var obstacles = List<Text>()
+  if bench.has_design_notice {
+    obstacles.push(
+      "No job was started, since these are the sample's figures. "
+        + "Enter your own, or dismiss the notice at the top of the page."
+    )
+  }
+
   if pipe_form.has_unentered_piece {
     obstacles.push("No job was started. Under Your pipe, enter or clear the length in Another.")
   }
