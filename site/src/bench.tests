@@ -10,6 +10,9 @@ const cut_off = `{"stock":[2400,950],"test_len`
 const design_notice = "Your saved design couldn't be read, so these are the sample's figures. "
   + "Enter your own pipe and test piece before you saw."
 
+const all_lost = "The designs that you set aside couldn't be read."
+const some_lost = "Some of the designs that you set aside couldn't be read."
+
 fn open_saved(key: Str, text: Str) -> BrowserTab {
   tab = open_tab("/")
   reload_with(tab, key, text)
@@ -75,7 +78,7 @@ test "however the designs that she set aside are damaged, she's told" {
   tab = open_tab("/")
   unsaid = damaged(json.encode([hers])).filter(text => {
     reload_with(tab, "shelf", text)
-    notices(tab) != ["The designs that you set aside couldn't be read."]
+    notices(tab) != [all_lost]
   })
 
   expect unsaid == []
@@ -189,4 +192,32 @@ test "no job starts until the notice is dismissed" {
   expect refusals(tab) == []
   tab.click("Start cutting")
   expect tab.is_disabled("Mood")
+}
+
+// The pipe that each design in Set aside has.
+fn listed(tab: BrowserTab) -> List<Text> {
+  tab.texts(css("#shelf small")).map(line => Text(line.cut(' ').0))
+}
+
+fn link_to(shared: Design) -> Text { "/?chime={codec.base64_url(json.encode(shared))}" }
+
+test "a link doesn't hide that the designs that she set aside couldn't be read" {
+  tab = open_saved("design", `{"stock":[2400,950]}`)
+  tab.store(:local, "shelf", `[{"stock":[3000],"test_len`, is_heard: false)
+  tab.visit(link_to(fanfare))
+  expect tab.value("Length of piece A") == "1100" and listed(tab) == ["3,350"]
+  expect notices(tab) == [all_lost]
+}
+
+test "a design that's beside a damaged one stays listed, and the notice outlasts the next" {
+  set_time_limit(120s)
+  tab = open_saved("shelf", `[{"stock":[2222]},{"stock":[3333],"job":{"notes":[1],"entries":[]}}]`)
+  expect listed(tab) == ["2,222"] and notices(tab) == [some_lost]
+  for button in ["Start cutting", "Mark sawn: F4", "Back to the dials", "Set the job aside"] {
+    tab.click(button)
+  }
+
+  expect listed(tab) == ["2,222", "3,900"] and notices(tab) == [some_lost]
+  tab.reload()
+  expect listed(tab) == ["2,222", "3,900"] and notices(tab) == []
 }
