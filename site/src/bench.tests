@@ -221,3 +221,35 @@ test "a design that's beside a damaged one stays listed, and the notice outlasts
   tab.reload()
   expect listed(tab) == ["2,222", "3,900"] and notices(tab) == []
 }
+
+type Arrival = reload | link | other_tab | unheard
+
+test "however she comes upon damage in Set aside, she's told, and keeps all that can be read" {
+  set_time_limit(5m)
+  (first, last) = (json.encode(Design { stock: [1111] }), json.encode(Design { stock: [2222] }))
+  bad = each(`{"kerf":99}`, `{"stock":[33x3]}`)
+  tab = open_saved("design", json.encode(hers))
+  arrival = each(Arrival.reload, :link, :other_tab, :unheard)
+  tab.store(:local, "shelf", "[{first},{bad},{last}]", is_heard: arrival == :other_tab)
+  if arrival == :reload { tab.reload() }
+  if arrival is :reload | :other_tab {
+    expect listed(tab) == ["1,111", "2,222"] and notices(tab) == [some_lost]
+  }
+
+  // Either of these sets one more aside, which rewrites the list.
+  if arrival == :link {
+    tab.visit(link_to(Design {}))
+  } else {
+    for button in ["Start cutting", "Mark sawn: A4", "Back to the dials", "Set the job aside"] {
+      tab.click(button)
+    }
+  }
+
+  expect listed(tab) == ["1,111", "2,222", "2,000"] and notices(tab) == [some_lost]
+  tab.click("Discard design 1")
+  tab.click("Discard it")
+  tab.click("Bring back design 1")
+  expect tab.value("Length of piece A") == "2222" and notices(tab) == [some_lost]
+  tab.click("Dismiss")
+  expect notices(tab) == []
+}

@@ -64,3 +64,21 @@ test "a saved job keeps its measurement in use, and is impossible if that tube w
   expect read_design(sized.replace(`{"measured":[65,346.00]},`, "")) is none
   expect read_design(sized.replace(`"sized_from":65`, `"sized_from":69`)) is none
 }
+
+test "however one design in a list is damaged, she gets just those that can be read, in order" (
+  drawn: Design,
+) {
+  set_time_limit(120s)
+  hurt = json.encode(made_possible(drawn))
+  kept: List<Design> = [Design { stock: [2222] }, Design { stock: [1100, 900], kerf: 3 }]
+  for at in 0..hurt.size {
+    // The wrong letter is often one that JSON gives a meaning.
+    for wrong in ["x", "}", ["\{", "[", "]", "\"", ",", ""][at / 3 % 6]] {
+      damaged = "{hurt[..at]}{wrong}{hurt[at + 1..]}"
+      var texts: List<Text> = [`{"stock":[2222]}`, older], readable = copy kept
+      texts.insert(at % 3, damaged)
+      if read_design(damaged) is some(misread) { readable.insert(at % 3, misread) }
+      expect read_shelf("[{texts.join(",")}]") == readable
+    }
+  }
+}
