@@ -1,4 +1,5 @@
 // The design that's on the workbench, which is kept in the browser, and the chime that it gives.
+import json
 import storage
 import ./rules/design { Design, PieceLength }
 import ./rules/hanging { hang }
@@ -8,10 +9,9 @@ import ./rules/saving
 live saved = storage.slot("design", Design {}, from_text: saving.read_design)
 live shelf = storage.slot("shelf", List<Design>(), from_text: saving.read_shelf)
 
-// The sample, or an empty shelf, is standing in for what she saved. A slot that can't be read may
+// The sample is standing in for what she saved. A slot that can't be read may
 // have something else: what it read earlier, or a change that there was no room to save.
 pub live is_design_unreadable = @saved.is_unreadable and @chosen == Design {}
-pub live is_shelf_unreadable = @shelf.is_unreadable and @set_aside.is_empty()
 
 var is_design_notice_dismissed = false
 pub live has_design_notice = @is_design_unreadable and not @is_design_notice_dismissed
@@ -27,6 +27,24 @@ task renew_design_notice {
 
 // The designs that made way for another, oldest first.
 pub live set_aside = @shelf.value
+
+// The last damaged list that this visit has found. It's kept here, since a save mends the list.
+pub var damaged_shelf: Text? = none
+
+task check_first_shelf { check_shelf() }
+live other_tabs = storage.watch("shelf", on.outside_change: check_shelf())
+
+fn check_shelf() {
+  text = Storage.get(:local, "shelf") else return
+
+  // Reading a list replays all of its jobs, which is needless if it's the one that's shown.
+  if text != json.encode(@set_aside) and saving.is_shelf_damaged(text) { @damaged_shelf = text }
+}
+
+fn change_shelf(make_change: pure fn(edit List<Design>)) {
+  check_shelf()
+  @shelf.change(make_change)
+}
 
 pub live chosen = @saved.value
 pub live pipe = @chosen.pipe()
@@ -57,7 +75,7 @@ pub fn change(make_change: pure fn(edit Design)) {
 pub fn switch_to(arriving: Design) -> Bool {
   leaving = copy @chosen
   if leaving != arriving and leaving != Design {} {
-    @shelf.change(it => if not it.has(leaving) { it.push(leaving) })
+    change_shelf(it => if not it.has(leaving) { it.push(leaving) })
     if @shelf.has_failed {
       discard(leaving)
       return false
@@ -69,7 +87,7 @@ pub fn switch_to(arriving: Design) -> Bool {
   true
 }
 
-pub fn discard(unwanted: Design) { @shelf.change(it => it.retain(other => other != unwanted)) }
+pub fn discard(unwanted: Design) { change_shelf(it => it.retain(other => other != unwanted)) }
 
 pub fn add_piece(length: PieceLength) { @saved.change(it => it.add_piece(length)) }
 

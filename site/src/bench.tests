@@ -78,11 +78,11 @@ test "however the designs that she set aside are damaged, she's told" {
   tab = open_tab("/")
   unsaid = damaged(json.encode([hers])).filter(text => {
     reload_with(tab, "shelf", text)
-    notices(tab) != [all_lost]
+    notices(tab) != [if text.contains(json.encode(hers)) { some_lost } else { all_lost }]
   })
 
   expect unsaid == []
-  tab.store(:local, "shelf", json.encode([hers]))
+  reload_with(tab, "shelf", json.encode([hers]))
   expect notices(tab) == [] and tab.is_visible("Bring back design 1")
 }
 
@@ -250,6 +250,16 @@ test "however she comes upon damage in Set aside, she's told, and keeps all that
   tab.click("Discard it")
   tab.click("Bring back design 1")
   expect tab.value("Length of piece A") == "2222" and notices(tab) == [some_lost]
-  tab.click("Dismiss")
+  tab.click(css(".notice button"))
   expect notices(tab) == []
+}
+
+test "once the notice of Set aside is dismissed, only new damage brings it back" {
+  set_time_limit(120s)
+  tab = open_saved("shelf", `[{"stock":[1111]},7,{"stock":[2222]}]`)
+  tab.click("Dismiss")
+  tab.click("Bring back design 1")
+  expect listed(tab) == ["2,222"] and notices(tab) == []
+  tab.store(:local, "shelf", "[")
+  expect listed(tab) == ["2,222"] and notices(tab) == [all_lost]
 }

@@ -17,14 +17,47 @@ pub fn read_design(text: Str) -> Design? {
   }
 }
 
+// The designs that can be read, in their order. This is none if damage has left none.
 pub fn read_shelf(text: Str) -> List<Design>? {
+  readable = (items_of(text) else salvage(text)).filter(item => read_design(item) is not none)
+  if readable.is_empty() and is_shelf_damaged(text) { return none }
+  json.try_decode<List<Design>>("[{readable.join(",")}]")
+}
+
+pub fn is_shelf_damaged(text: Str) -> Bool {
+  (items_of(text) else return true).any(item => read_design(item) is none)
+}
+
+fn items_of(text: Str) -> List<Text>? {
   saved = json.parse(text) catch _ { return none }
-  for kept in try saved.root().as_list() {
-    if is_damaged(kept) { return none }
+  (try saved.root().as_list()).map(item => item.json())
+}
+
+// What may be designs, in a text that's no longer a list. Each is found by its first name.
+fn salvage(text: Str) -> List<Text> {
+  opening = `{"stock"`
+  text.split_text(opening).list()[1..].filter_map(rest => leading_design("{opening}{rest}"))
+}
+
+fn leading_design(text: Str) -> Text? {
+  end = try object_end(text)
+  (found, rest) = (text[..end], text[end..].cut('{').0)
+
+  // A stray brace can end a design early, and then one of the figures that it lacks comes next.
+  next = json.quote(rest.cut_text(`":`).0.cut_last('"').1 else "") + ":"
+  if json.encode(Design {}).contains(next) and not found.contains(next) { return none }
+  Text(found)
+}
+
+fn object_end(text: Str) -> Int? {
+  var depth = 0
+  for at, byte in text.bytes {
+    if byte == '{' { depth += 1 }
+    if byte == '}' { depth -= 1 }
+    if depth == 0 { return at + 1 }
   }
 
-  if not (try json.try_decode<List<Design>>(text)).all(kept => kept.is_possible()) { return none }
-  json.try_decode<List<Design>>(text)
+  none
 }
 
 // It has no figures at all, or it lacks one and has a strange name, which may be what's left of it.

@@ -4,6 +4,7 @@ test "what was saved reads back as it was" (first: Design, second: Design) {
   (design, other) = (made_possible(first), made_possible(second))
   expect read_design(json.encode(design)) == design
   expect read_shelf(json.encode([design, other])) == some([design, other])
+  expect not is_shelf_damaged(json.encode([design, other]))
 }
 
 test "a design with a wrong letter anywhere, or that's cut off, isn't read" (design: Design) {
@@ -53,7 +54,8 @@ test "an impossible job makes a damaged design, on the bench or set aside" {
   )
 
   text = in_progress.replace(sound, damaged)
-  expect read_design(text) is none and read_shelf("[{older},{text}]") is none
+  expect read_design(text) is none and is_shelf_damaged("[{older},{text}]")
+  expect read_shelf("[{older},{text}]") == read_shelf("[{older}]")
   expect read_shelf("[{older},{in_progress}]")?.size == 2
 }
 
@@ -78,7 +80,21 @@ test "however one design in a list is damaged, she gets just those that can be r
       var texts: List<Text> = [`{"stock":[2222]}`, older], readable = copy kept
       texts.insert(at % 3, damaged)
       if read_design(damaged) is some(misread) { readable.insert(at % 3, misread) }
-      expect read_shelf("[{texts.join(",")}]") == readable
+      list = "[{texts.join(",")}]"
+      expect read_shelf(list) == readable and is_shelf_damaged(list) == (readable.size == 2)
     }
   }
 }
+
+test "damage between the designs costs none, and a list that's cut off keeps the whole ones" {
+  (list, count) = each(
+    ("x{older},{in_progress}]", 2),
+    ("[{older}x{in_progress}]", 2),
+    ("[{older},{in_progress}", 2),
+    ("[{older},{in_progress[..200]}", 1),
+  )
+
+  expect read_shelf(list)?.size == count and is_shelf_damaged(list)
+}
+
+expect read_shelf("[]")?.size == 0 and not is_shelf_damaged("[]")

@@ -1,8 +1,9 @@
 // Says that something she saved couldn't be read. It's printed too, since she may saw from paper.
 import ../bench
+import ../rules/saving
 
 pub view Notices() {
-  var is_shelf_notice_dismissed = false
+  var dismissed_shelf: Text? = none
 
   <div class="notices">
     if bench.has_design_notice {
@@ -11,8 +12,11 @@ pub view Notices() {
         "Enter your own pipe and test piece before you saw."
       </Notice>
     }
-    if bench.is_shelf_unreadable and not @is_shelf_notice_dismissed {
-      <Notice on.dismiss={@is_shelf_notice_dismissed = true}>"The designs that you set aside couldn't be read."</Notice>
+    if bench.damaged_shelf is some(damaged) and @dismissed_shelf != damaged {
+      <Notice on.dismiss={@dismissed_shelf = damaged}>
+        if saving.read_shelf(damaged) is none { "The" } else { "Some of the" }
+        " designs that you set aside couldn't be read."
+      </Notice>
     }
   </div>
 }
