@@ -1,8 +1,8 @@
 import json
-import test_tabs { BrowserTab, css, open_tab }
+import test_tabs { BrowserTab, css, open_blank_tab, open_tab, wait }
 import ./helpers {
-  card, column, enabled_buttons, enter, fanfare, one_long_piece, open_with, refusals, reload_with, saw, size_from_f4,
-  start_cutting, tune_f4,
+  card, column, enabled_buttons, enter, fanfare, link_to, one_long_piece, open_with, refusals,
+  reload_with, saw, size_from_f4, start_cutting, tune_f4,
 }
 import ./rules/design { Design }
 
@@ -251,4 +251,54 @@ test "a button at the foot of the window says why it waits where she can see tha
   tab.click(button)
   said = tab.bounding_box(css("#job [role=alert]"))
   expect said.y >= 0.0 and said.y + said.height <= F64(height)
+}
+
+test "a double click on Cancel doesn't turn the dial that's behind it" {
+  set_time_limit(120s)
+  tab = open_tab("/")
+  tab.resize(1280, 720)
+  enter(tab, "Test pitch", "900")
+  tab.visit(link_to(Design { stock: [3000, 2000] }))
+  tab.click("Discard design 1")
+  tab.double_click("Cancel")
+  for _ in 0..2 {
+    expect tab.texts(css("#mood-dial strong")) == ["Serene"]
+    tab.reload()
+  }
+}
+
+// The second touch is a little off the first, on whatever is there by then.
+fn double_tap(tab: BrowserTab, target: Str) {
+  tab.hover(target)
+  box = tab.bounding_box(target)
+  tab.tap(target)
+  wait(150ms)
+  page = tab.bounding_box(css("html"))
+  (x, y) = (box.x + box.width / 2.0 - page.x, box.y + box.height / 2.0 - page.y)
+  tab.finger_down(css("html"), x + 3.0, y - 3.0)
+  tab.finger_up()
+}
+
+test "a double tap on Bring back doesn't turn the dial that takes its place" {
+  set_time_limit(120s)
+  tab = open_blank_tab()
+  tab.add_touch_screen()
+  tab.resize(390, 844)
+  tab.visit("/")
+  enter(tab, "Test pitch", "900")
+  tab.visit(link_to(Design {}))
+  double_tap(tab, "Bring back design 1")
+  for _ in 0..2 {
+    expect column(tab, "Length").size == 6 and column(tab, "Length")[0] == "642 mm"
+    tab.reload()
+  }
+}
+
+test "a double click on Enter trim doesn't say that the trim wasn't used" {
+  set_time_limit(120s)
+  tab = start_cutting()
+  tab.click("Mark sawn: F4")
+  tab.type("Trimmed length of F4", "650")
+  tab.double_click("Enter trim of F4")
+  expect column(tab, "Length")[0] == "650 mm" and refusals(tab) == []
 }

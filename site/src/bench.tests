@@ -1,7 +1,7 @@
 import codec
 import json
 import test_tabs { BrowserTab, css, open_tab, wait }
-import ./helpers { column, enabled_buttons, enter, fanfare, refusals, reload_with }
+import ./helpers { column, enabled_buttons, enter, fanfare, link_to, refusals, reload_with }
 
 with test_tabs
 
@@ -198,8 +198,6 @@ test "no job starts until the notice is dismissed" {
 fn listed(tab: BrowserTab) -> List<Text> {
   tab.texts(css("#shelf small")).map(line => Text(line.cut(' ').0))
 }
-
-fn link_to(shared: Design) -> Text { "/?chime={codec.base64_url(json.encode(shared))}" }
 
 test "a link doesn't hide that the designs that she set aside couldn't be read" {
   tab = open_saved("design", `{"stock":[2400,950]}`)

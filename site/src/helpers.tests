@@ -1,3 +1,4 @@
+import codec
 import json
 import test_tabs { BrowserTab, css, open_tab }
 import ./rules/design { Design }
@@ -26,6 +27,8 @@ pub fn reload_with(tab: BrowserTab, key: Str, text: Str) {
   tab.reload()
 }
 
+pub fn link_to(shared: Design) -> Text { "/?chime={codec.base64_url(json.encode(shared))}" }
+
 pub fn enter(tab: BrowserTab, field: Str, text: Str) {
   tab.type(field, text)
   tab.press_in(field, "enter")
@@ -33,7 +36,9 @@ pub fn enter(tab: BrowserTab, field: Str, text: Str) {
 
 // `screen` writes each button as "[Major]", "[Major, on]" or "[Major, disabled]".
 pub fn enabled_buttons(tab: BrowserTab) -> List<Text> {
-  tab.screen().split('[').list()[1..]
+  tab.screen()
+    .split('[')
+    .list()[1..]
     .map(part => Text(part.cut(']').0.replace(", on", "")))
     .filter(button => not button.ends_with(", disabled"))
 }
