@@ -45,13 +45,18 @@ fn fill_page(tab: BrowserTab) {
   tab.type("Length of another piece", "350")
 }
 
-fn saved_after(tab: BrowserTab, press: fn()) -> (Text?, Text?) {
-  fill_page(tab)
-  press()
-  (tab.stored(:local, "design"), tab.stored(:local, "shelf"))
+// All that's saved, and all that the page says.
+fn outcome(tab: BrowserTab) -> (Text?, Text?, Text) {
+  (tab.stored(:local, "design"), tab.stored(:local, "shelf"), tab.screen())
 }
 
-test "a double click on any button saves just what one click does" {
+fn outcome_after(tab: BrowserTab, press: fn()) -> (Text?, Text?, Text) {
+  fill_page(tab)
+  press()
+  outcome(tab)
+}
+
+test "a double click on any button saves and says just what one click does" {
   set_time_limit(5m)
   tab = open_tab("/")
   fill_page(tab)
@@ -59,7 +64,8 @@ test "a double click on any button saves just what one click does" {
   buttons = enabled_buttons(tab)
   expect buttons.has("Add it") and buttons.has("Bring back design 2")
   unlike = buttons.filter(button => {
-    saved_after(tab, () => tab.double_click(button)) != saved_after(tab, () => tab.click(button))
+    outcome_after(tab, () => tab.double_click(button))
+      != outcome_after(tab, () => tab.click(button))
   })
 
   expect unlike == []
@@ -148,7 +154,7 @@ test "a job with the longest and the shortest tubes fits a phone" {
   expect column(tab, "From").has("needs pipe") and fits_phone(tab)
 }
 
-test "a double click on a job's button saves just what one click does" {
+test "a double click on a job's button saves and says just what one click does" {
   set_time_limit(5m)
   tab = start_cutting(Design { stock: [3201] })
   saw(tab, "F4", 700)
@@ -164,17 +170,17 @@ test "a double click on a job's button saves just what one click does" {
     "Size the rest from this: F4",
   ]
   for button in buttons {
-    var saved = List<Text?>()
+    var outcomes = List<(Text?, Text?, Text)>()
     for is_double in [false, true] {
       tab.store(:local, "design", job)
       tab.reload()
       tab.type("Measured pitch of F4", "310")
       tab.type("Trimmed length of F4", "690")
       if is_double { tab.double_click(button) } else { tab.click(button) }
-      saved.push(tab.stored(:local, "design"))
+      outcomes.push(outcome(tab))
     }
 
-    expect saved[0] != job and saved[1] == saved[0]
+    expect outcomes[0].0 != job and outcomes[1] == outcomes[0]
   }
 }
 
@@ -199,7 +205,7 @@ fn retypings(tab: BrowserTab) -> List<(Text, Text)> {
 
 test "whatever she has typed, a button that commits her either goes by it or waits for it" {
   set_time_limit(5m)
-  (button, outcome) = each(("Start cutting", ".sums"), ("Size the rest from this: F4", "#sizing"))
+  (button, figures) = each(("Start cutting", ".sums"), ("Size the rest from this: F4", "#sizing"))
   tab = open_with(Design { stock: [1800, 1200], count: 3 })
   if button != "Start cutting" {
     tab.click("Start cutting")
@@ -218,11 +224,11 @@ test "whatever she has typed, a button that commits her either goes by it or wai
       return tab.value(field) != typed or refusals(tab).is_empty()
     }
 
-    unentered = tab.texts(css(outcome))
+    unentered = tab.texts(css(figures))
     reload_with(tab, "design", before else "")
     enter(tab, field, typed)
     tab.click(button)
-    tab.texts(css(outcome)) != unentered
+    tab.texts(css(figures)) != unentered
   })
 
   expect passed_over == []
@@ -267,16 +273,19 @@ test "a double click on Cancel doesn't turn the dial that's behind it" {
   }
 }
 
-// The second touch is a little off the first, on whatever is there by then.
+// The second half of a double tap is a little off the first, on whatever is there by then.
+fn tap_again(tab: BrowserTab, x: F64, y: F64) {
+  wait(150ms)
+  page = tab.bounding_box(css("html"))
+  tab.finger_down(css("html"), x - page.x + 3.0, y - page.y - 3.0)
+  tab.finger_up()
+}
+
 fn double_tap(tab: BrowserTab, target: Str) {
   tab.hover(target)
   box = tab.bounding_box(target)
   tab.tap(target)
-  wait(150ms)
-  page = tab.bounding_box(css("html"))
-  (x, y) = (box.x + box.width / 2.0 - page.x, box.y + box.height / 2.0 - page.y)
-  tab.finger_down(css("html"), x + 3.0, y - 3.0)
-  tab.finger_up()
+  tap_again(tab, box.x + box.width / 2.0, box.y + box.height / 2.0)
 }
 
 test "a double tap on Bring back doesn't turn the dial that takes its place" {
@@ -301,4 +310,70 @@ test "a double click on Enter trim doesn't say that the trim wasn't used" {
   tab.type("Trimmed length of F4", "650")
   tab.double_click("Enter trim of F4")
   expect column(tab, "Length")[0] == "650 mm" and refusals(tab) == []
+}
+
+// Each of these moves the page, or uncovers it: the presses that lead up to one, and then its own.
+const uncoverings: List<(List<Text>, Text)> = [
+  ([], "Dismiss"),
+  ([], "Bring back design 1"),
+  (["Discard design 1"], "Cancel"),
+  (["Discard design 1"], "Discard it"),
+  (["Dismiss", "Start cutting"], "Go to the saw"),
+  (["Dismiss", "Start cutting", "Mark sawn: F4", "Back to the dials"], "Use the sawn tubes too"),
+  (["Dismiss", "Start cutting", "Mark sawn: F4", "Back to the dials"], "Set the job aside"),
+]
+
+test "wherever the page moves to, a double click or tap does and says just what one does" {
+  set_time_limit(5m)
+  (width, height, is_touch) = each((1280, 720, false), (390, 844, true))
+  tab = open_tab("/")
+  tab.resize(width, height)
+  unlike = uncoverings.filter(((lead_up, button)) => {
+    outcomes = [false, true].map(is_double => {
+      tab.store(:local, "shelf", json.encode([Design { test_hertz: 900.00 }]))
+      reload_with(tab, "design", "damaged")
+      tab.scroll_by(css("html"), 0.0, -9000.0)
+      for earlier in lead_up { tab.click(earlier) }
+      match (is_touch, is_double) {
+        (false, false) => tab.click(button)
+        (false, true) => tab.double_click(button)
+        (true, false) => tab.tap(button)
+        (true, true) => double_tap(tab, button)
+      }
+
+      outcome(tab)
+    })
+
+    outcomes[0] != outcomes[1]
+  })
+
+  expect unlike.map(((_, button)) => button) == []
+}
+
+test "a double tap on any part of a dial turns it just as one tap does, though that moves the page" {
+  set_time_limit(5m)
+  (dial, has_notice) = (css("#size-dial svg"), each(false, true))
+  tab = open_tab("/")
+  tab.resize(each(390, 800), 1000)
+  unlike = [(0.0, -40.0), (30.0, -15.0), (-35.0, 10.0)].filter(((x, y)) => {
+    outcomes = [false, true].map(is_double => {
+      reload_with(tab, "design", if has_notice { "damaged" } else { json.encode(Design {}) })
+      box = tab.bounding_box(dial)
+      tab.finger_down(dial, x, y)
+      tab.finger_up()
+      if is_double {
+        tap_again(
+          tab,
+          box.x + box.width * (x + 50.0) / 100.0,
+          box.y + box.height * (y + 50.0) / 100.0,
+        )
+      }
+
+      outcome(tab)
+    })
+
+    outcomes[0] != outcomes[1]
+  })
+
+  expect unlike == []
 }
