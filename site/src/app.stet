@@ -4,6 +4,7 @@ import widgets/dialog
 import widgets/shortcuts
 import widgets/toasts
 import ./bench
+import ./double_press
 import ./garden
 import ./rules/music { most_tubes }
 import ./sharing
@@ -29,6 +30,7 @@ const tube_keys = List.filled_by(most_tubes, i => shortcuts.Command {
 })
 
 task open_shared_chime { sharing.open_link() }
+task mind_double_presses { double_press.drop_second_halves() }
 
 view Page() {
   var listener = shortcuts.Listener()
@@ -38,7 +40,11 @@ view Page() {
     if not event.repeat { garden.tap(number) }
   }
 
-  <main on.keydown={ring_by_key(event)} class="metal-{bench.chosen.metal.name}">
+  <main
+    class="metal-{bench.chosen.metal.name}"
+    on.keydown={ring_by_key(event)}
+    on.pointerup={double_press.note_release(event)}
+  >
     <Notices/>
     <Scene/>
     <div class="workshop">

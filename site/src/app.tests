@@ -174,7 +174,7 @@ test "a double click on a job's button saves and says just what one click does" 
     for is_double in [false, true] {
       tab.store(:local, "design", job)
       tab.reload()
-      tab.type("Measured pitch of F4", "310")
+      if not button.starts_with("Size the rest") { tab.type("Measured pitch of F4", "310") }
       tab.type("Trimmed length of F4", "690")
       if is_double { tab.double_click(button) } else { tab.click(button) }
       outcomes.push(outcome(tab))
@@ -276,8 +276,9 @@ test "a double click on Cancel doesn't turn the dial that's behind it" {
 // The second half of a double tap is a little off the first, on whatever is there by then.
 fn tap_again(tab: BrowserTab, x: F64, y: F64) {
   wait(150ms)
-  page = tab.bounding_box(css("html"))
-  tab.finger_down(css("html"), x - page.x + 3.0, y - page.y - 3.0)
+  front = css(if tab.count(css("dialog[open]")) > 0 { "dialog[open]" } else { "html" })
+  box = tab.bounding_box(front)
+  tab.finger_down(front, x - box.x + 3.0, y - box.y - 3.0)
   tab.finger_up()
 }
 

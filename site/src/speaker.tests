@@ -45,6 +45,12 @@ test "a button rings its own tube, even while the breeze is hushed"
   expect heard() == [554_295, 439_511]
 }
 
+test "a double click rings twice, since each strike is heard" with test_tabs, Speaker = Ear {} {
+  tab = start_cutting(fanfare)
+  tab.double_click(each("Ring A5", "Hear A5", css("#test-note")))
+  expect heard() == [880_000, 880_000]
+}
+
 test "each of eight tubes is rung by its button, its key and its picture"
     with test_tabs, Speaker = Ear {} {
   tab = open_with(full_fanfare)

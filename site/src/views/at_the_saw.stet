@@ -61,11 +61,6 @@ fn obstacles_to_cutting() -> List<Text> {
 view Tools(work: Progress, job: Job) {
   var is_leaving = false
 
-  // There's no redo, so the second half of a double click mustn't take another entry.
-  fn undo(event: PointerEvent) {
-    if event.click_count <= 1 { bench.undo() }
-  }
-
   fn leave(with_tubes: Bool) {
     @is_leaving = false
     if not bench.back_to_dials(with_tubes) {
@@ -75,7 +70,7 @@ view Tools(work: Progress, job: Job) {
   }
 
   <div class="row screen-only">
-    <button disabled={job.entries.is_empty()} on.click={undo(event)}>
+    <button disabled={job.entries.is_empty()} on.click={bench.undo()}>
       <Icon name={icons.undo_2}/>"Undo"
     </button>
     <button on.click={if work.has_cuts() { @is_leaving = true } else { leave(false) }}>

@@ -50,6 +50,7 @@ view Tube(chime: Hanging, hung: HungTube) {
   <g
     class="tube"
     role="presentation"
+    data-rings=""
     on.click={garden.tap(hung.number)}
     transform="translate({anchor.x} {anchor.y}) rotate({lean(anchor, struck_at)})"
   >

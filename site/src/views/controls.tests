@@ -1,4 +1,5 @@
-import test_tabs { BrowserTab, css }
+import json
+import test_tabs { BrowserTab, css, wait }
 import ../helpers { column, fanfare, open_with }
 import ../rules/design { Design }
 import ../rules/music { Mood }
@@ -54,6 +55,37 @@ test "a drag straight across a knob turns it too" {
   tab.pointer_down()
   point(tab, 30.0, 0.0)
   expect tab.value("Size") == "30"
+}
+
+test "a knob that's just been tapped can be tapped elsewhere, or dragged from there, at once" {
+  tab = open_with(roomy)
+  tab.resize(390, 844)
+  dial = css("#size-dial svg")
+  for (x, y, size) in [(0.0, -30.0, "18"), (21.0, -21.0, "24")] {
+    tab.finger_down(dial, x, y)
+    tab.finger_up()
+    expect tab.value("Size") == size
+  }
+
+  tab.finger_down(dial, 21.0, -21.0)
+  tab.finger_move(dial, 40.0, 0.0)
+  expect tab.value("Size") == "30"
+}
+
+test "a knob that has come under the pointer can be turned after half a second" {
+  tab = open_with(Design {})
+  tab.resize(1280, 720)
+  tab.store(:local, "shelf", `[{"kerf":3}]`)
+  tab.click("Discard design 1")
+  box = tab.bounding_box("Cancel")
+  tab.click("Cancel")
+  page = tab.bounding_box(css("html"))
+  (gap, is_turned) = each((400ms, false), (600ms, true))
+  wait(gap)
+  tab.point_at(css("html"), box.x + box.width / 2.0 - page.x, box.y + box.height / 2.0 - page.y)
+  tab.pointer_down()
+  tab.pointer_up()
+  expect (tab.stored(:local, "design") != json.encode(Design {})) == is_turned
 }
 
 test "a knob is let go when a touch is interrupted" {

@@ -1,5 +1,6 @@
 // A knob that turns to face the pointer. Behind it is the browser's own slider, which gives it the
 // arrow keys and a voice in a screen reader.
+import ../double_press
 import ../rules/vector { Vector }
 
 // The knob turns this many degrees to either side of straight up.
@@ -21,8 +22,10 @@ pub view Dial(
 
   fn grab(event: PointerEvent) {
     if event.button != 0 or is_locked { return }
+    kind = double_press.grab_dial(event)
+    if kind == :stray { return }
     (@holder, @is_turning) = (event.id, false)
-    follow(event)
+    if kind == :fresh { follow(event) }
   }
 
   fn follow(event: PointerEvent) {

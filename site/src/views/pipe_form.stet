@@ -63,11 +63,6 @@ view Stock() {
 view Piece(piece: Int, length: Int) {
   live name = words.piece_name(piece)
 
-  // The next piece takes this one's place, and mustn't go with the rest of a double click.
-  fn remove(event: PointerEvent) {
-    if event.click_count <= 1 { bench.remove_piece(piece) }
-  }
-
   <div class="input piece">
     <b aria-hidden="true">{@name}</b>
     <input
@@ -82,7 +77,7 @@ view Piece(piece: Int, length: Int) {
       class="ghost icon small"
       aria-label="Remove piece {@name}"
       disabled={bench.is_cutting}
-      on.click={remove(event)}
+      on.click={bench.remove_piece(piece)}
     >
       <Icon name={icons.x}/>
     </button>
@@ -132,7 +127,7 @@ view TestPieceFields() {
         shown="{bench.chosen.test_hertz}"
         on.enter={set_test_pitch(value)}
       />
-      <button id="test-note" on.click={garden.tap_test_piece()}>
+      <button id="test-note" data-rings="" on.click={garden.tap_test_piece()}>
         <Icon name={icons.volume_2}/><span class="sr-only">"Hear the test piece: "</span>
         "{pitch.name_of(@note)}, {words.cents(pitch.cents_above(@heard, @note))}"
       </button>

@@ -12,6 +12,7 @@ pub view Player(chime: Hanging) {
           class="plain"
           class.ringing={(garden.drawn.rods.get(i)?.glow else 0.0) > 0.75}
           aria-label="Ring {name_of(hung.tube.note)}"
+          data-rings=""
           on.click={garden.tap(hung.number)}
         >
           {name_of(hung.tube.note)}

@@ -15,17 +15,14 @@ pub view Shelf() {
 }
 
 view Row(number: Int, kept: Design) {
-  fn bring_back(event: PointerEvent) {
-    // By the second half of a double click, this row has another design.
-    if event.click_count > 1 { return }
-
+  fn bring_back() {
     // If this is refused, the page's own notice says that a save has failed.
     _ = bench.switch_to(kept)
   }
 
   <li>
     <div>{notes_of(kept)}<small>{pipe_of(kept)}</small></div>
-    <button class="small" aria-label="Bring back design {number}" on.click={bring_back(event)}>
+    <button class="small" aria-label="Bring back design {number}" on.click={bring_back()}>
       "Bring back"
     </button>
     <button

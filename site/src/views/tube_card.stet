@@ -31,6 +31,7 @@ pub view TubeCard(work: Progress, number: Int, tube: Tube) {
       <button
         class="ghost icon end screen-only"
         aria-label="Hear {@name}"
+        data-rings=""
         on.click={garden.tap(number)}
       >
         <Icon name={icons.volume_2}/>

@@ -16,15 +16,13 @@ pub view WaryButton(
     @is_objecting = false
   }
 
-  fn press(event: PointerEvent) {
-    // A double click makes one entry, so that one Undo takes it back.
-    if event.click_count > 1 { return }
+  fn press() {
     if obstacles.is_empty() { return on.press() }
     @is_objecting = true
     Window.scroll_into_view(message_id)
   }
 
-  <button on.click={press(event)} ...>children()</button>
+  <button on.click={press()} ...>children()</button>
   if @is_objecting {
     <div id={message_id}>
       for obstacle in obstacles { <p class="danger" role="alert">{obstacle}</p> }
