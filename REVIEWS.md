@@ -1,5 +1,7 @@
 # Reviews
 
+Bugs 1 to 4 below are fixed, and so are questions 1, 3 and 7. README.md gives the other questions as limits.
+
 ## 2027-01-08, of 4c5064c
 
 I found three bugs, all in what the page tells her, and none in its lengths, pitches or accounts. Each was seen in the built page, in Chromium. Each case starts from the sample.
