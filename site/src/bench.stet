@@ -9,8 +9,8 @@ import ./rules/saving
 live saved = storage.slot("design", Design {}, from_text: saving.read_design)
 live shelf = storage.slot("shelf", List<Design>(), from_text: saving.read_shelf)
 
-// The sample is standing in for what she saved. A slot that can't be read may
-// have something else: what it read earlier, or a change that there was no room to save.
+// The sample is standing in for what she saved. A slot that can't be read may have something else:
+// what it read earlier, or a change that there was no room to save.
 pub live is_design_unreadable = @saved.is_unreadable and @chosen == Design {}
 
 var is_design_notice_dismissed = false

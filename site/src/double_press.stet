@@ -47,9 +47,13 @@ pub fn note_release(event: PointerEvent) {
 
 fn Release.is_just_before(self, time_ms: F64) -> Bool { time_ms - @time_ms <= longest_gap_ms }
 
-// A double click still selects a word that was there for both halves.
+// A second half may select a word that was there for the first, but doesn't move the focus.
 fn keep_focus(event: MouseEvent) {
-  if event.detail > 1 and not @is_pressed_again { event.prevent_default() }
+  if event.detail <= 1 { return }
+
+  // A knob or a label takes the focus from its field, and only its click would give that back.
+  is_for_field = event.target_element?.matches("svg, svg *, label, label span") else false
+  if is_for_field or not @is_pressed_again { event.prevent_default() }
 }
 
 // A control that has `data-rings` may be played as fast as she likes, since each strike is heard.

@@ -88,6 +88,12 @@ test "a knob that has come under the pointer can be turned after half a second" 
   expect (tab.stored(:local, "design") != json.encode(Design {})) == is_turned
 }
 
+test "a double click on a knob or its label leaves it the keys as one click does" {
+  tab = open_with(roomy)
+  tab.double_click(css("#size-dial {each("svg", "label")}"))
+  expect tab.is_focused("Size")
+}
+
 test "a knob is let go when a touch is interrupted" {
   tab = open_with(roomy)
   tab.finger_down(css("#size-dial svg"), 30.0, 0.0)
