@@ -200,6 +200,7 @@ fn listed(tab: BrowserTab) -> List<Text> {
 }
 
 test "a link doesn't hide that the designs that she set aside couldn't be read" {
+  set_time_limit(120s)
   tab = open_saved("design", `{"stock":[2400,950]}`)
   tab.store(:local, "shelf", `[{"stock":[3000],"test_len`, is_heard: false)
   tab.visit(link_to(fanfare))

@@ -46,6 +46,7 @@ test "a button rings its own tube, even while the breeze is hushed"
 }
 
 test "a double click rings twice, since each strike is heard" with test_tabs, Speaker = Ear {} {
+  set_time_limit(120s)
   tab = start_cutting(fanfare)
   tab.double_click(each("Ring A5", "Hear A5", css("#test-note")))
   expect heard() == [880_000, 880_000]

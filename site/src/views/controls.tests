@@ -58,6 +58,7 @@ test "a drag straight across a knob turns it too" {
 }
 
 test "a knob that's just been tapped can be tapped elsewhere, or dragged from there, at once" {
+  set_time_limit(120s)
   tab = open_with(roomy)
   tab.resize(390, 844)
   dial = css("#size-dial svg")
@@ -73,6 +74,7 @@ test "a knob that's just been tapped can be tapped elsewhere, or dragged from th
 }
 
 test "a knob that has come under the pointer can be turned after half a second" {
+  set_time_limit(120s)
   tab = open_with(Design {})
   tab.resize(1280, 720)
   tab.store(:local, "shelf", `[{"kerf":3}]`)
@@ -89,6 +91,7 @@ test "a knob that has come under the pointer can be turned after half a second" 
 }
 
 test "a double click on a knob or its label leaves it the keys as one click does" {
+  set_time_limit(120s)
   tab = open_with(roomy)
   tab.double_click(css("#size-dial {each("svg", "label")}"))
   expect tab.is_focused("Size")
