@@ -262,3 +262,51 @@ test "once the notice of Set aside is dismissed, only new damage brings it back"
   tab.store(:local, "shelf", "[")
   expect listed(tab) == ["2,222"] and notices(tab) == [all_lost]
 }
+
+test "Start cutting gives both of its reasons, and any change to the design clears the notice" {
+  set_time_limit(120s)
+  tab = open_saved("design", cut_off)
+  tab.type("Length of another piece", "2400")
+  tab.click("Start cutting")
+  expect refusals(tab)
+    == [own_figures, "No job was started. Under Your pipe, enter or clear the length in Another."]
+  tab.type("Length of another piece", "  ")
+  expect refusals(tab) == [own_figures]
+  tab.click("Hijaz")
+  expect refusals(tab) == [] and notices(tab) == []
+  tab.click("Start cutting")
+  expect tab.texts(css("#job h3")) == ["1 · F4", "2 · A4", "3 · C5", "4 · D♯5", "5 · F5", "6 · F♯5"]
+  expect tab.value("Test pitch") == "942.00"
+}
+
+test "a misspelled name is damage in a saved design, but not in an older link" {
+  set_time_limit(120s)
+  misspelled = `{"stock":[2000],"kerg":3}`
+  tab = open_tab("/?chime={codec.base64_url(misspelled)}")
+  expect tab.texts(css(".sums b")) == ["A · 2,000 mm"] and tab.value("Saw loss per cut") == "2"
+  expect notices(tab) == []
+  reload_with(tab, "design", misspelled)
+  expect tab.texts(css(".sums b")) == ["A · 1,800 mm", "B · 1,200 mm", "C · 900 mm"]
+  expect notices(tab) == [design_notice]
+}
+
+test "she's told afresh if the sample has to stand in again" {
+  set_time_limit(120s)
+  tab = open_saved("design", cut_off)
+  tab.click("Dismiss")
+  tab.store(:local, "design", "other damage")
+  expect notices(tab) == []
+  tab.store(:local, "design", json.encode(Design {}))
+  tab.store(:local, "design", cut_off)
+  expect notices(tab) == [design_notice]
+}
+
+test "each notice is dismissed by itself" {
+  set_time_limit(120s)
+  tab = open_saved("design", cut_off)
+  reload_with(tab, "shelf", cut_off)
+  expect notices(tab) == [design_notice, all_lost]
+  (dismissed, left) = each(("first", all_lost), ("last", design_notice))
+  tab.click(css(".notice:{dismissed}-child button"))
+  expect notices(tab) == [left]
+}

@@ -308,3 +308,12 @@ test "the longest tube of the thinnest pipe still has a pitch, by the flattest m
   thin.saw(24, 0, 12_000)
   expect thin.tubes[0].pitch == 1
 }
+
+test "a tube that went by the test piece is to be measured, even if the one in use is just like it" {
+  var work = started(Design { stock: [6000] })
+  work.saw(a4, 0, 590)
+  work.saw(f4, 0, 400)
+  work.measure(f4, 942.00)
+  work.size_from(f4)
+  expect work.advice(work.tubes[1]) == :measure_first
+}

@@ -1,7 +1,8 @@
 import json
 import test_tabs { BrowserTab, css, open_tab }
 import ../helpers {
-  accounts, column, enter, one_long_piece, open_with, refusals, saw, size_from_f4, start_cutting,
+  accounts, card, column, enter, one_long_piece, open_with, refusals, saw, size_from_f4,
+  start_cutting,
 }
 import ../rules/design { Design }
 
@@ -213,4 +214,35 @@ test "a job starts once Another is cleared, or has made way for a twelfth piece"
   expect refusals(tab) == []
   tab.click("Start cutting")
   expect tab.is_disabled("Mood")
+}
+
+test "the last entry is given in words, whichever kind it is" {
+  set_time_limit(120s)
+  tab = start_cutting(one_long_piece)
+  enter(tab, "Sawn length of F4", "1,000")
+  expect tab.is_visible("Last entry: F4 sawn from A at 1,000 mm.")
+  enter(tab, "Measured pitch of F4", "loud")
+  expect refusals(tab) == ["That wasn't used. A pitch is a number of hertz."]
+  enter(tab, "Measured pitch of F4", "150,5")
+  expect tab.is_visible("Last entry: F4 measured at 150.50 Hz.")
+  expect card(tab, 1)[1] == "Trim it to 656 mm."
+  enter(tab, "Trimmed length of F4", "656")
+  expect tab.is_visible("Last entry: F4 trimmed to 656 mm.")
+  tab.click("Scrap F4")
+  expect tab.is_visible("Last entry: F4 scrapped.")
+}
+
+test "a job that used all of her pipe leaves her only its tubes, or no plan" {
+  set_time_limit(120s)
+  tab = start_cutting(Design { stock: [3201] })
+  for note in ["F4", "A4", "C5", "D5", "F5", "G5"] { tab.click("Mark sawn: {note}") }
+  tab.click("Back to the dials")
+  expect tab.is_visible("You'll have no pipe.")
+  tab.click("Use the sawn tubes too")
+  expect tab.is_visible("You'll have 657 mm, 585 mm, 537 mm, 507 mm, 465 mm, 438 mm.")
+  tab.click("Use the sawn tubes too")
+  tab.click("Set the job aside")
+  expect not tab.is_visible("Cutting plan")
+  expect tab.is_visible("One more piece of 3,201 mm would give the set that you dialed.")
+  expect tab.has_text(css("#shelf li"), "6 of 6 tubes sawn")
 }

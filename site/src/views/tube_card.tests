@@ -378,3 +378,51 @@ test "the rest aren't sized from a tube while its Measured pitch holds anything 
   tab.click("Size the rest from this: F4")
   expect column(tab, "Length")[1] == "589 mm"
 }
+
+test "a refused pitch holds back its own tube's button, but spaces and another's pitch don't" {
+  set_time_limit(120s)
+  tab = start_cutting(one_long_piece)
+  saw(tab, "F4", 657)
+  saw(tab, "A4", 585)
+  enter(tab, "Measured pitch of F4", "354")
+  enter(tab, "Measured pitch of F4", "953")
+  expect refusals(tab).size == 1 and tab.value("Measured pitch of F4") == "953"
+  tab.click("Size the rest from this: F4")
+  expect refusals(tab).has(enter_or_clear) and column(tab, "Length")[2] == "537 mm"
+  tab.type("Measured pitch of F4", "  ")
+  tab.type("Measured pitch of A4", "440")
+  tab.click("Size the rest from this: F4")
+  expect column(tab, "Length")[2] == "540 mm"
+  expect tab.value("Measured pitch of A4") == "440" and card(tab, 2)[1] == measure_first
+}
+
+test "a tube that needs pipe says that it will ring flat too" {
+  set_time_limit(120s)
+  tab = start_cutting(thin_pipe)
+  size_thin_pipe(tab)
+  saw(tab, "E4", 5889)
+  expect [3, 4].all(number => card(tab, number)[1] == "Find more pipe, and saw 80 mm. {why_flat}")
+  expect tab.is_visible("One more piece of 164 mm would give every tube a place.")
+}
+
+test "the form of a tube that needs pipe starts with the piece that has most left" {
+  set_time_limit(120s)
+  tab = start_cutting(Design { stock: [100, 3201] })
+  saw(tab, "F4", 700)
+  expect column(tab, "From") == ["B, sawn", "B", "B", "B", "B", "needs pipe"]
+  expect (tab.value("Piece for G5"), tab.value("Sawn length of G5")) == ("1", "438")
+}
+
+test "a form keeps what she has typed until its own tube's advice changes" {
+  set_time_limit(120s)
+  tab = start_cutting(thin_pipe)
+  size_thin_pipe(tab)
+  for note in ["G4", "A4"] { tab.type("Sawn length of {note}", "90") }
+
+  // Both stay at 80 mm, but only A4 still rings flat.
+  enter(tab, "Measured pitch of C4", "219")
+  tab.click("Size the rest from this: C4")
+  expect [3, 4].map(number => card(tab, number)[1])
+    == ["Saw 80 mm from A.", "Saw 80 mm from A. {why_flat}"]
+  expect ["G4", "A4"].map(note => tab.value("Sawn length of {note}")) == ["80", "90"]
+}
