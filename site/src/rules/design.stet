@@ -3,7 +3,7 @@ import json { Json }
 import ./hanging { Diameter }
 import ./job { Entry, Job }
 import ./music { Mood, Scale, TubeCount }
-import ./pitch { TestHertz, TestLength, TestPiece }
+import ./pitch { Reading, TestHertz, TestLength }
 import ./plan { Allowance, Kerf, Pipe, Plan, Root, Wish }
 import ./progress { Progress, Refusal }
 import ./tone { Metal }
@@ -157,7 +157,7 @@ pub fn Design.pipe(self) -> Pipe {
   claim result.stock.size == @stock.size
   claim every piece, whole in @stock { result.stock[piece] == whole }
 
-  test_piece = TestPiece { length: @test_length, hertz: @test_hertz }
+  test_piece = Reading { length: @test_length, hertz: @test_hertz }
   Pipe { test_piece, stock: @stock.map(length => Size(length)), kerf: @kerf, allowance: @allowance }
 }
 

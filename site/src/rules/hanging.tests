@@ -1,10 +1,10 @@
 import ./design
 import ./music
-import ./pitch { TestPiece }
+import ./pitch { Reading }
 import ./plan
 
 fn fanfare() -> Hanging {
-  pipe = plan.Pipe { test_piece: TestPiece { length: 400, hertz: 880.00 }, stock: [2000], kerf: 2 }
+  pipe = plan.Pipe { test_piece: Reading { length: 400, hertz: 880.00 }, stock: [2000], kerf: 2 }
   wish = plan.Wish { scale: :major, mood: :radiant, root: 69, count: 4 }
   hang(Progress(plan.grow(pipe, wish) else panic("it fits")), 20)
 }

@@ -10,8 +10,12 @@ pub type Hundredths = Decimal(2)
 pub type TestHertz = Hundredths where 20.00 <= it <= 10000.00
 pub type TestLength = Int where 50 <= it <= 3000
 
-// One measured piece of the pipe, from which every other length and pitch follows.
-pub data TestPiece { length: TestLength, hertz: TestHertz }
+// A length of the pipe and the pitch that it rang at, from which any other length's pitch follows.
+pub data Reading { length: Int, hertz: Hundredths } where length > 0 and hertz > 0.00
+
+// The reading that a design starts from. A sawn tube's can be far longer, or ring far higher.
+pub type TestPiece = Reading
+  where TestLength.of(it.length) is not none and TestHertz.of(it.hertz) is not none
 
 const letters: List<Text> = ["C", "C♯", "D", "D♯", "E", "F", "F♯", "G", "G♯", "A", "A♯", "B"]
 
@@ -33,13 +37,13 @@ pub fn cents_above(pitch: Millihertz, note: Int) -> Int {
 
 pub fn nearest_note(pitch: Millihertz) -> Int { (cents_above(pitch, 0) + 50).floor_div(100) }
 
-pub fn TestPiece.pitch(self) -> Millihertz { @hertz.units * 10 }
+pub fn Reading.pitch(self) -> Millihertz { @hertz.units * 10 }
 
 // Pitch times length squared is the same for every tube that's cut from one pipe.
-pub fn TestPiece.constant(self) -> Int { @pitch() * @length * @length }
+pub fn Reading.constant(self) -> Int { @pitch() * @length * @length }
 
 // The claims have their own copy of that, so that a slip in the code's can't change them too.
-spec fn TestPiece.measured(self) -> Int { 10 * @hertz.units * @length * @length }
+spec fn Reading.measured(self) -> Int { 10 * @hertz.units * @length * @length }
 
 pub fn TestPiece.pitch_at(self, length: Int) -> Millihertz {
   require length > 0
@@ -87,8 +91,14 @@ pub fn TestPiece.is_near(self, hertz: Hundredths, length: Int) -> Bool {
   expected = i128(@constant())
   heard = 10 * i128(hertz.units) * length * length
   prove heard == found and expected == @measured() and expected > 0
+  proof far_above(found, @measured())
 
   // This keeps the squares below from overflowing.
   if not (0 < heard <= 2 * expected) { return false }
   heard * heard <= 2 * expected * expected and expected * expected <= 2 * heard * heard
+}
+
+// More than an octave above is more than half an octave above.
+proof fn far_above(found: Int, predicted: Int) {
+  claim if found > 2 * predicted > 0 { found * found > 2 * predicted * predicted }
 }

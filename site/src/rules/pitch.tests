@@ -1,4 +1,4 @@
-const test_piece = TestPiece { length: 400, hertz: 880.00 }
+const test_piece: TestPiece = Reading { length: 400, hertz: 880.00 }
 
 test "notes have their usual names and pitches" {
   expect [60, 61, 69, 71, 108].map(name_of) == ["C4", "C♯4", "A4", "B4", "C8"]
@@ -37,6 +37,7 @@ test "a pitch is named by its nearest note" {
   expect (nearest_note(455_000), cents_above(455_000, 70)) == (70, -42)
 }
 
-test "a test piece's own pitch gives its own length" (piece: TestPiece) {
+test "a test piece's own pitch gives its own length" (length: TestLength, hertz: TestHertz) {
+  piece: TestPiece = Reading { length, hertz }
   expect piece.length_for(piece.pitch_at(piece.length)) == piece.length
 }

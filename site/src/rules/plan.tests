@@ -1,7 +1,8 @@
+import ./pitch { Reading, TestHertz, TestLength }
 import ./progress { Progress }
 
 // With this test piece, A4 is 566 mm, C♯5 is 504, E5 is 462 and A5 is 400.
-const test_piece = TestPiece { length: 400, hertz: 880.00 }
+const test_piece = Reading { length: 400, hertz: 880.00 }
 const fanfare = Wish { scale: :major, mood: :radiant, root: 69, count: 4 }
 
 fn grown(stock: List<Size>, kerf: Kerf = 2) -> Plan {
@@ -32,7 +33,7 @@ test "a set goes to the top of the range before it loses a note" {
 
 test "thin pipe stops moving up at a tube of 80 mm" {
   // Here the set on A4 is 113, 101, 92 and 80 mm.
-  thin = Pipe { test_piece: TestPiece { length: 80, hertz: 880.00 }, stock: [386], kerf: 0 }
+  thin = Pipe { test_piece: Reading { length: 80, hertz: 880.00 }, stock: [386], kerf: 0 }
   expect grow(thin, fanfare).map(lengths) == some([113, 101, 92, 80])
   expect grow(Pipe { ..thin, stock: [385] }, fanfare).map(lengths) == some([113, 101, 92])
 }
@@ -51,11 +52,13 @@ test "there's no plan if three tubes can't be cut" {
 type Piece = Int where 100 <= it <= 2000
 
 test "a plan's tubes get shorter and higher, and each is near its note" (
-  piece: TestPiece,
+  test_length: TestLength,
+  hertz: TestHertz,
   stock: [Piece; 3],
   kerf: Kerf,
   wish: Wish,
 ) {
+  piece = Reading { length: test_length, hertz }
   pipe = Pipe { test_piece: piece, stock: stock.map(length => Size(length)), kerf }
   plan = grow(pipe, wish) else return
   for i, tube in plan.tubes {

@@ -1,7 +1,7 @@
 // How far the cutting of a plan has got. The page shows and plays this, even before the first cut.
 import ./design { PieceLength, Stock, most_pieces }
 import ./packing
-import ./pitch { Hundredths, Millihertz, Note, TestPiece }
+import ./pitch { Hundredths, Millihertz, Note, Reading, TestPiece }
 import ./placing
 import ./plan { Pipe, Plan, shortest_tube }
 import ./shortfall
@@ -11,10 +11,6 @@ pub data Sawn { note: Note, length: Int }
 
 // `left` is what she has of a piece now.
 pub data Piece { whole: Size, cuts: List<Sawn> = [], left: Size }
-
-// A tube's pitch as she measured it, and the length that it had then. It's free of a test piece's
-// ranges, since a sawn tube can be far longer, or ring far higher.
-pub data Reading { length: Int, hertz: Hundredths } where hertz > 0.00
 
 // The measurement that the rest are sized from. It's a copy, which outlasts any change to its tube.
 pub data Sizing { note: Note, reading: Reading }
@@ -272,8 +268,6 @@ fn right_length(constant: Int, note: Note) -> Int {
 
   max(pitch.nearest_length(constant, pitch.of_note(note)), shortest_tube)
 }
-
-fn Reading.constant(self) -> Int { @hertz.units * 10 * @length * @length }
 
 fn Tube.constant(self, test_piece: TestPiece) -> Int {
   if @stage is :sawn(_, some(own)) { return own.constant() }
