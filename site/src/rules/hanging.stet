@@ -1,6 +1,7 @@
 // Arranges a plan's tubes in a ring around the striker. Sizes are whole millimeters, and each drop
 // is measured down from the underside of the top disc.
-import ./progress { Progress, Tube }
+import ./progress { Progress }
+import ./tube { Tube }
 import ./vector { Vector }
 
 // The longest tube hangs this far below the disc, and the sail this far below that tube.

@@ -1,4 +1,5 @@
 import random
+import ./advice
 import ./design { Design }
 import ./helpers { likely_entry }
 import ./pitch
@@ -173,12 +174,12 @@ fn Model.check(self, before: Progress, work: Progress) {
     expect pitch.in_hertz(found.pitch).is_near(hertz_at(tube.test, length), 0.0011)
 
     is_outdated = not tube.is_measured and tube.test != (@in_use?.1 else test_of(@chosen))
-    expect (work.advice(found) == :measure_first) == is_outdated
+    expect (advice.for_tube(work, found) == :measure_first) == is_outdated
     is_flat = nearest_length(tube.test, tube.note) < 80 and not is_outdated
-    expect work.stays_flat(found) == is_flat
+    expect advice.stays_flat(work, found) == is_flat
 
     over = length - right_length(tube.test, tube.note)
-    expect match work.advice(found) {
+    expect match advice.for_tube(work, found) {
       :measure_first => tube.sawn is not none
       :trim_to(right) => over > 0 and right == length - over
       :right => over == 0 and not is_flat

@@ -3,11 +3,13 @@ import icons { Icon }
 import widgets/toasts
 import ../bench
 import ../garden
+import ../rules/advice
 import ../rules/entry
 import ../rules/job { Entry, Job }
 import ../rules/pitch { Note, name_of }
 import ../rules/plan { shortest_tube }
-import ../rules/progress { Progress, Refusal, Tube }
+import ../rules/progress { Progress, Refusal }
+import ../rules/tube { Tube }
 import ./wary_button { WaryButton }
 import ./words { mm, piece_name }
 
@@ -86,7 +88,7 @@ fn advice_for(work: Progress, tube: Tube) -> Text {
   step = match tube.stage {
     :planned(piece) => "Saw {mm(work.saw_length(tube))} from {piece_name(piece)}."
     :needs_pipe => "Find more pipe, and saw {mm(work.saw_length(tube))}."
-    :sawn(..) => match work.advice(tube) {
+    :sawn(..) => match advice.for_tube(work, tube) {
       :measure_first =>
         "It was sawn before the rest were sized. Measure its pitch before you trim it."
       :trim_to(length) => "Trim it to {mm(length)}."
@@ -96,7 +98,7 @@ fn advice_for(work: Progress, tube: Tube) -> Text {
     }
   }
 
-  if work.stays_flat(tube) { "{step} {stays_flat}" } else { step }
+  if advice.stays_flat(work, tube) { "{step} {stays_flat}" } else { step }
 }
 
 view SawForm(work: Progress, tube: Tube, edit refusal: Objection?) {
