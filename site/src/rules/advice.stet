@@ -15,7 +15,7 @@ pub type Advice =
 pub fn for_tube(work: Progress, tube: Tube) -> Advice {
   // She's asked to measure just those tubes that go by neither their own pitch nor the one in use.
   claim (result == :measure_first)
-    == (tube.stage is not :sawn(_, some(_)) and tube.sized_by != work.sizing?.reading)
+    == (tube.basis is not :own(_) and tube.basis != work.basis_in_use())
 
   // The right length is the nearest whole millimeter for the note, and at least 80.
   spec wanted = match result {
@@ -44,7 +44,7 @@ pub fn for_tube(work: Progress, tube: Tube) -> Advice {
   claim if result is :short_by(lacking) { lacking > 0 }
 
   if is_outdated(work, tube) { return :measure_first }
-  right = right_length(tube.constant(work.plan.pipe.test_piece), tube.note)
+  right = right_length(tube.reading(work.plan.pipe.test_piece).constant(), tube.note)
   if tube.length > right { return :trim_to(right) }
   if tube.length < right { return :short_by(right - tube.length) }
   if stays_flat(work, tube) { :at_shortest } else { :right }
@@ -58,23 +58,25 @@ pub fn stays_flat(work: Progress, tube: Tube) -> Bool {
     == (4 * best_known(work, tube) < 159 * 159 * pitch.of_note(tube.note)
       and not is_outdated(work, tube))
 
-  nearest = pitch.nearest_length(tube.constant(work.plan.pipe.test_piece), pitch.of_note(tube.note))
+  nearest = pitch.nearest_length(
+    tube.reading(work.plan.pipe.test_piece).constant(),
+    pitch.of_note(tube.note),
+  )
   nearest < shortest_tube and not is_outdated(work, tube)
 }
 
 fn is_outdated(work: Progress, tube: Tube) -> Bool {
-  not tube.is_measured() and tube.sized_by != work.sizing?.reading
+  not tube.is_measured() and tube.basis != work.basis_in_use()
 }
 
 // The best that's known of a tube's pipe: its own measurement, or else the one in use, or else the
 // test piece.
 spec fn best_known(work: Progress, tube: Tube) -> Int {
-  if tube.stage is :sawn(_, some(own)) {
-    10 * own.hertz.units * own.length * own.length
-  } else if work.sizing?.reading is some(in_use) {
-    10 * in_use.hertz.units * in_use.length * in_use.length
+  if tube.basis is :own(own) {
+    own.measured()
+  } else if work.sizing is some(sizing) {
+    sizing.reading.measured()
   } else {
-    10 * work.plan.pipe.test_piece.hertz.units * work.plan.pipe.test_piece.length
-      * work.plan.pipe.test_piece.length
+    work.plan.pipe.test_piece.measured()
   }
 }

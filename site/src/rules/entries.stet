@@ -24,12 +24,12 @@ pub fn Progress.saw(edit self, note: Note, piece: Int, length: Int) {
   }
 
   claim if succeeds {
-    @tube_for(note)?.length == length and @tube_for(note)?.stage == Stage.sawn(piece, none)
+    @tube_for(note)?.length == length and @tube_for(note)?.stage == Stage.sawn(piece)
   }
 
   // It goes by the measurement in use, so at its finished length it rings just as she heard it.
   claim if succeeds and old @tube_for(note) is some(before) and @tube_for(note) is some(after) {
-    after.sized_by == @sizing?.reading and (length != before.length or after.pitch == before.pitch)
+    after.basis == @basis_in_use() and (length != before.length or after.pitch == before.pitch)
   }
 
   at = @position_of(note)
@@ -40,7 +40,9 @@ pub fn Progress.saw(edit self, note: Note, piece: Int, length: Int) {
 
   @pieces[piece].cuts.push(Sawn { note, length })
   @pieces[piece].left = left - length - kerf
-  @tubes[at] = rung(Tube { ..@tubes[at], length, stage: :sawn(piece, none) }, @plan.pipe.test_piece)
+  sawn = rung(Tube { ..@tubes[at], length, stage: :sawn(piece) }, @plan.pipe.test_piece)
+  proof rings_alike(@tubes[at], sawn, @plan.pipe.test_piece)
+  @tubes[at] = sawn
   @tubes = replan(@tubes, @pieces, @plan.pipe)
 }
 
@@ -53,26 +55,23 @@ pub fn Progress.measure(edit self, note: Note, hertz: Hundredths) {
   claim @pieces == old @pieces and @tube_for(note)?.length == old @tube_for(note)?.length
   claim if succeeds { @tube_for(note)?.pitch == 10 * hertz.units }
   claim if succeeds and @tube_for(note) is some(tube) {
-    tube.stage is :sawn(_, some(own)) and own == Reading { length: tube.length, hertz }
+    tube.is_sawn() and tube.basis == :own(Reading { length: tube.length, hertz })
   }
 
   at = @position_of(note)
-  :sawn(piece, _) = @tubes[at].stage else fail Refusal.out_of_date
+  if not @tubes[at].is_sawn() { fail Refusal.out_of_date }
   (length, test_piece) = (@tubes[at].length, @plan.pipe.test_piece)
   if not test_piece.is_near(hertz, length) { fail Refusal.far_off(test_piece.pitch_at(length)) }
 
-  @tubes[at] =
-    rung(Tube { ..@tubes[at], stage: :sawn(piece, Reading { length, hertz }) }, test_piece)
+  @tubes[at] = rung(Tube { ..@tubes[at], basis: :own(Reading { length, hertz }) }, test_piece)
 }
 
 pub fn Progress.size_from(edit self, note: Note) {
-  claim succeeds == (old @tube_for(note)?.stage is some(:sawn(_, some(_))))
+  claim succeeds == (old @tube_for(note) is some(tube) and tube.is_sawn() and tube.basis is :own(_))
   claim @pieces == old @pieces
-  claim if old @tube_for(note)?.stage is some(:sawn(_, some(reading))) {
-    @sizing == Sizing { note, reading }
-  }
+  claim if old @tube_for(note)?.basis is some(:own(reading)) { @sizing == Sizing { note, reading } }
 
-  :sawn(_, some(reading)) = @tubes[@position_of(note)].stage else fail Refusal.out_of_date
+  :own(reading) = @tubes[@position_of(note)].basis else fail Refusal.out_of_date
 
   @sizing = Sizing { note, reading }
   test_piece = @plan.pipe.test_piece
@@ -85,7 +84,7 @@ pub fn Progress.trim(edit self, note: Note, length: Int) {
   claim succeeds
     == (old @tube_for(note) is some(tube) and tube.is_sawn() and 80 <= length <= tube.length)
   claim @pieces == old @pieces and @tube_for(note)?.stage == old @tube_for(note)?.stage
-  claim @tube_for(note)?.sized_by == old @tube_for(note)?.sized_by
+  claim @tube_for(note)?.basis == old @tube_for(note)?.basis
   claim if succeeds { @tube_for(note)?.length == length }
 
   at = @position_of(note)

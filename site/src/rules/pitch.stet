@@ -43,7 +43,7 @@ pub fn Reading.pitch(self) -> Millihertz { @hertz.units * 10 }
 pub fn Reading.constant(self) -> Int { @pitch() * @length * @length }
 
 // The claims have their own copy of that, so that a slip in the code's can't change them too.
-spec fn Reading.measured(self) -> Int { 10 * @hertz.units * @length * @length }
+pub spec fn Reading.measured(self) -> Int { 10 * @hertz.units * @length * @length }
 
 pub fn TestPiece.pitch_at(self, length: Int) -> Millihertz {
   require length > 0

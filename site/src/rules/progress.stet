@@ -5,7 +5,7 @@ import ./pitch { Hundredths, Millihertz, Note, Reading, TestPiece }
 import ./plan { Pipe, Plan, shortest_tube }
 import ./replanning { cuts_all, needs_of, planned_from, replan }
 import ./shortfall
-import ./tube { Stage, Tube, is_right, rung }
+import ./tube { Basis, Stage, Tube, is_right, rings_alike, rung }
 
 part accounts, entries
 
@@ -37,14 +37,14 @@ pub type Progress {
   claim every i, tube in @tubes {
     tube.note == @plan.tubes[i].note
       and tube.length >= shortest_tube
-      and (tube.stage is :sawn(..) or @sizing is not none or tube.length == @plan.tubes[i].length)
+      and (tube.stage is :sawn(_) or @sizing is not none or tube.length == @plan.tubes[i].length)
   }
   // An unsawn tube goes by the measurement in use, and has its note's right length by that.
   claim every tube in @tubes {
-    if not tube.is_sawn() {
-      tube.sized_by == @sizing?.reading
-        and (@sizing is none
-          or is_right(tube.measured(@plan.pipe.test_piece), tube.length, tube.note))
+    tube.is_sawn() or match @sizing {
+      none => tube.basis == :test_piece
+      some(sizing) => tube.basis == :sizing(sizing.reading)
+        and is_right(tube.measured(@plan.pipe.test_piece), tube.length, tube.note)
     }
   }
   // Each tube rings as it now is, to within a thousandth of a hertz.
@@ -72,6 +72,14 @@ pub fn Progress.new(grown: Plan) -> Progress {
     pieces: grown.pipe.stock.map(whole => Piece { whole, left: whole }),
     tubes,
   }
+}
+
+// What the unsawn tubes go by.
+pub fn Progress.basis_in_use(self) -> Basis {
+  claim (result == :test_piece) == (@sizing is none)
+  claim if @sizing is some(sizing) { result == :sizing(sizing.reading) }
+
+  @sizing.map(it => Basis.sizing(it.reading)) else :test_piece
 }
 
 // The length at which an unsawn tube is to be sawn.

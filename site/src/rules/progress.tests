@@ -18,7 +18,7 @@ fn places(work: Progress) -> Text {
     .map(tube => match tube.stage {
       :planned(piece) => "{Char(u8(65 + piece))}"
       :needs_pipe => "-"
-      :sawn(..) => "*"
+      :sawn(_) => "*"
     })
     .join("")
 }

@@ -50,8 +50,7 @@ pub fn replan(tubes: [Tube], pieces: [Piece], pipe: Pipe) -> List<Tube> {
 pub fn needs_of(tubes: [Tube], pipe: Pipe) -> List<Size> {
   claim result.size == tubes.size
   claim every i, tube in tubes {
-    result[i]
-      == (if tube.stage is :sawn(..) { 0 } else { tube.length + pipe.allowance + pipe.kerf })
+    result[i] == (if tube.stage is :sawn(_) { 0 } else { tube.length + pipe.allowance + pipe.kerf })
   }
 
   tubes.map(tube => Size(if tube.is_sawn() { 0 } else { tube.length + pipe.allowance + pipe.kerf }))
@@ -76,7 +75,7 @@ pub spec fn cuts_all(cuts: [packing.Cut], tubes: [Tube], pieces: [Piece], pipe: 
     and (every i, cut in cuts {
       0 <= cut.piece < pieces.size
         and cut.length
-          == (if tubes[i].stage is :sawn(..) {
+          == (if tubes[i].stage is :sawn(_) {
             0
           } else {
             tubes[i].length + pipe.allowance + pipe.kerf

@@ -74,13 +74,17 @@ view Badge(tube: Tube) {
   match tube.stage {
     :planned(_) => <span class="badge">"To saw"</span>
     :needs_pipe => <span class="badge warning">"Needs pipe"</span>
-    :sawn(..) => <span class="badge success">"Sawn"</span>
+    :sawn(_) => <span class="badge success">"Sawn"</span>
   }
 }
 
 fn state_of(tube: Tube) -> Text {
-  :sawn(piece, reading) = tube.stage else return "It will be {mm(tube.length)}."
-  measured = reading.map(it => ", and measured {it.hertz} Hz at {mm(it.length)}") else ""
+  :sawn(piece) = tube.stage else return "It will be {mm(tube.length)}."
+  measured = match tube.basis {
+    :own(reading) => ", and measured {reading.hertz} Hz at {mm(reading.length)}"
+    :test_piece | :sizing(_) => ""
+  }
+
   "It's {mm(tube.length)}, from {piece_name(piece)}{measured}."
 }
 
@@ -88,7 +92,7 @@ fn advice_for(work: Progress, tube: Tube) -> Text {
   step = match tube.stage {
     :planned(piece) => "Saw {mm(work.saw_length(tube))} from {piece_name(piece)}."
     :needs_pipe => "Find more pipe, and saw {mm(work.saw_length(tube))}."
-    :sawn(..) => match advice.for_tube(work, tube) {
+    :sawn(_) => match advice.for_tube(work, tube) {
       :measure_first =>
         "It was sawn before the rest were sized. Measure its pitch before you trim it."
       :trim_to(length) => "Trim it to {mm(length)}."

@@ -28,7 +28,7 @@ fn row_for(hung: HungTube, work: Progress) -> Row {
     piece: match tube.stage {
       :planned(piece) => words.piece_name(piece)
       :needs_pipe => "needs pipe"
-      :sawn(piece, _) => "{words.piece_name(piece)}, sawn"
+      :sawn(piece) => "{words.piece_name(piece)}, sawn"
     },
     sawn: if tube.is_sawn() { "done" } else { words.mm(work.saw_length(tube)) },
     length: words.mm(tube.length),
