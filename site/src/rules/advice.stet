@@ -1,72 +1,92 @@
-// What she should do next with a tube, to tune it.
+// What she should do next with a tube, and how it stands against its note.
 import ./pitch
 import ./plan { shortest_tube }
 import ./progress { Progress }
-import ./tube { Tube, is_right, right_length }
+import ./tube { Tube, is_right }
 
-// `at_shortest` is a tube that's still flat, but would be too short to hang if it were trimmed.
-pub type Advice =
+pub type Step =
+  | saw(piece: Int, length: Int)
+  | find_pipe(length: Int)
   | measure_first
   | trim_to(length: Int)
-  | right
-  | at_shortest
-  | short_by(lacking: Int)
+
+// A tube `stays_flat` if its note needs one that's too short to hang.
+pub type Finding = right | short_by(lacking: Int) | stays_flat
+
+// It has both only for a tube that's to be sawn or trimmed, and will still be flat.
+pub data Advice { step: Step? = none, finding: Finding? = none }
 
 pub fn for_tube(work: Progress, tube: Tube) -> Advice {
+  spec is_to_measure = result.step == Step.measure_first
+  spec note_pitch = pitch.of_note(tube.note)
+
   // She's asked to measure just those tubes that go by neither their own pitch nor the one in use.
-  claim (result == :measure_first)
-    == (tube.basis is not :own(_) and tube.basis != work.basis_in_use())
+  claim is_to_measure == (tube.basis is not :own(_) and tube.basis != work.basis_in_use())
 
-  // The right length is the nearest whole millimeter for the note, and at least 80.
-  spec wanted = match result {
-    :trim_to(length) => length
-    :measure_first | :right | :at_shortest => tube.length
-    :short_by(lacking) => tube.length + lacking
+  // She's told to saw just the unsawn tubes, each where it's planned and with its allowance.
+  spec to_saw = tube.length + work.plan.pipe.allowance
+  claim is_to_measure or match tube.stage {
+    :planned(piece) => result.step == Step.saw(piece, to_saw)
+    :needs_pipe => result.step == Step.find_pipe(to_saw)
+    :sawn(_) => result.step is none | some(:trim_to(_))
   }
 
-  claim result == :measure_first or any nearest: Int {
-    pitch.is_nearest(tube.measured(work.plan.pipe.test_piece), nearest, pitch.of_note(tube.note))
-      and wanted == max(nearest, 80)
+  // A sawn tube's advice leads to the nearest whole millimeter for its note, and at least 80.
+  spec is_tuning = tube.is_sawn() and not is_to_measure
+  spec wanted = match (result.step, result.finding) {
+    (some(:trim_to(length)), _) => length
+    (_, some(:short_by(lacking))) => tube.length + lacking
+    else => tube.length
   }
 
-  // It never goes by a measurement that she has since replaced.
-  claim result == :measure_first or is_right(best_known(work, tube), wanted, tube.note)
+  claim if is_tuning {
+    any nearest: Int {
+      pitch.is_nearest(tube.measured(work.plan.pipe.test_piece), nearest, note_pitch)
+        and wanted == max(nearest, 80)
+    }
+  }
+
+  // That trusts the tube's basis. This adds that the basis isn't one that she has since replaced,
+  // so it would fail if the code and the first claim both let an outdated tube through.
+  claim if is_tuning { is_right(best_known(work, tube), wanted, tube.note) }
 
   // A tube is called right only if no other whole length is nearer to its note's.
-  claim if result == :right {
-    pitch.is_nearest(best_known(work, tube), tube.length, pitch.of_note(tube.note))
+  claim if result.finding == Finding.right {
+    pitch.is_nearest(best_known(work, tube), tube.length, note_pitch)
   }
 
-  claim if result == :at_shortest { tube.length == 80 and stays_flat(work, tube) }
+  // The nearest whole millimeter is under 80 if the note is still higher than 79.5 mm rings.
+  claim (result.finding == Finding.stays_flat)
+    == (4 * best_known(work, tube) < 159 * 159 * note_pitch and not is_to_measure)
+  claim if result == Advice { finding: :stays_flat } { tube.length == 80 }
+
+  // She's always told something, and a tube with a step to come is never right or too short.
+  claim if result.step is none {
+    result.finding is not none
+  } else {
+    result.finding is none | some(:stays_flat)
+  }
 
   // She's never told to trim a tube that it wouldn't shorten, or that a long one is too short.
-  claim if result is :trim_to(length) { 80 <= length < tube.length }
-  claim if result is :short_by(lacking) { lacking > 0 }
+  claim if result.step is some(:trim_to(length)) { 80 <= length < tube.length }
+  claim if result.finding is some(:short_by(lacking)) { lacking > 0 }
 
-  if is_outdated(work, tube) { return :measure_first }
-  right = right_length(tube.reading(work.plan.pipe.test_piece).constant(), tube.note)
-  if tube.length > right { return :trim_to(right) }
-  if tube.length < right { return :short_by(right - tube.length) }
-  if stays_flat(work, tube) { :at_shortest } else { :right }
-}
+  if not tube.is_measured() and tube.basis != work.basis_in_use() {
+    return Advice { step: :measure_first }
+  }
 
-// Whether a tube's note needs one that's too short to hang. That isn't said of a tube that she's
-// asked to measure first.
-pub fn stays_flat(work: Progress, tube: Tube) -> Bool {
-  // The nearest whole millimeter is under 80 if the note is still higher than 79.5 mm rings.
-  claim result
-    == (4 * best_known(work, tube) < 159 * 159 * pitch.of_note(tube.note)
-      and not is_outdated(work, tube))
+  reading = tube.reading(work.plan.pipe.test_piece)
+  nearest = pitch.nearest_length(reading.constant(), pitch.of_note(tube.note))
+  right = max(nearest, shortest_tube)
+  step: Step? = match tube.stage {
+    :planned(piece) => :saw(piece, work.saw_length(tube))
+    :needs_pipe => :find_pipe(work.saw_length(tube))
+    :sawn(_) => if tube.length > right { :trim_to(right) } else { none }
+  }
 
-  nearest = pitch.nearest_length(
-    tube.reading(work.plan.pipe.test_piece).constant(),
-    pitch.of_note(tube.note),
-  )
-  nearest < shortest_tube and not is_outdated(work, tube)
-}
-
-fn is_outdated(work: Progress, tube: Tube) -> Bool {
-  not tube.is_measured() and tube.basis != work.basis_in_use()
+  if nearest < shortest_tube { return Advice { step, finding: :stays_flat } }
+  if step is not none { return Advice { step } }
+  Advice { finding: if tube.length < right { :short_by(right - tube.length) } else { :right } }
 }
 
 // The best that's known of a tube's pipe: its own measurement, or else the one in use, or else the

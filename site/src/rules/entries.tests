@@ -55,6 +55,11 @@ test "with 12 pieces, a scrapped tube is thrown away, and no piece can be added"
   expect work.add_piece(300) fails Refusal.no_room
 }
 
+const right = Advice { finding: :right }
+const measure_first = Advice { step: :measure_first }
+
+fn trim_to(length: Int) -> Advice { Advice { step: :trim_to(length) } }
+
 fn lowest(work: Progress) -> (Millihertz, Advice) {
   (work.tubes[0].pitch, advice.for_tube(work, work.tubes[0]))
 }
@@ -62,15 +67,15 @@ fn lowest(work: Progress) -> (Millihertz, Advice) {
 test "a measured tube is its own test piece, at the length that it had then" {
   var work = started(Design { allowance: 6 })
   work.saw(f4, 0, 663)
-  expect lowest(work) == (342_881, :trim_to(657))
+  expect lowest(work) == (342_881, trim_to(657))
   work.measure(f4, 346.00)
-  expect lowest(work) == (346_000, :trim_to(660))
+  expect lowest(work) == (346_000, trim_to(660))
   work.trim(f4, 660)
-  expect lowest(work) == (349_152, :right)
+  expect lowest(work) == (349_152, right)
   work.trim(f4, 659)
-  expect lowest(work) == (350_213, :short_by(1))
+  expect lowest(work) == (350_213, Advice { finding: :short_by(1) })
   work.measure(f4, 347.00)
-  expect lowest(work) == (347_000, :trim_to(657))
+  expect lowest(work) == (347_000, trim_to(657))
   expect lefts(work)[0] == 1135 and work.tubes[1].pitch == 440_412
 }
 
@@ -91,7 +96,7 @@ test "a tube is trimmed to no more than it has, and no less than 80 mm" {
   expect work.trim(f4, 79) fails Refusal.too_short
   work.trim(f4, 660)
   work.trim(f4, 80)
-  expect lowest(work) == (23_550_000, :short_by(577))
+  expect lowest(work) == (23_550_000, Advice { finding: :short_by(577) })
 }
 
 test "a scrapped tube is a piece of its present length, and its measurement is forgotten" {
@@ -102,7 +107,7 @@ test "a scrapped tube is a piece of its present length, and its measurement is f
   work.scrap(f4)
   expect lefts(work) == [1135, 1200, 900, 600] and work.tubes[0].pitch == 349_172
   work.saw(f4, 0, 663)
-  expect lowest(work) == (342_881, :trim_to(657))
+  expect lowest(work) == (342_881, trim_to(657))
 }
 
 test "the longest tube of very thin pipe still has a pitch" {
@@ -129,7 +134,7 @@ test "a tube can be measured far outside a test piece's ranges" {
 
   fat.saw(fat.tubes[0].note, 0, 80)
   fat.measure(fat.tubes[0].note, 19_000_000.00)
-  expect lowest(fat) == (19_000_000_000, :short_by(10_699))
+  expect lowest(fat) == (19_000_000_000, Advice { finding: :short_by(10_699) })
 }
 
 // F4 is sawn at 657 mm and measured, and the rest are sized from it.
@@ -175,13 +180,16 @@ test "a sawn tube keeps the measurement that it was sawn by, whichever is used l
   work.trim(c5, 540)
 
   // A4 goes by the test piece, C5 by 354 Hz, and D5 by 340 Hz.
-  expect work.tubes[1..4].map(tube => (tube.length, tube.pitch, advice.for_tube(work, tube)))
-    == [(585, 440_412, :measure_first), (540, 524_018, :measure_first), (500, 587_042, :right)]
+  expect work.tubes[1..4].map(tube => (tube.length, tube.pitch, advice.for_tube(work, tube))) == [
+    (585, 440_412, measure_first),
+    (540, 524_018, measure_first),
+    (500, 587_042, Advice { step: :saw(0, 500) }),
+  ]
 
   // C5 is advised again once the measurement that it goes by is back in use.
   work.measure(f4, 354.00)
   work.size_from(f4)
-  expect work.tubes[1..3].map(tube => advice.for_tube(work, tube)) == [:measure_first, :right]
+  expect work.tubes[1..3].map(tube => advice.for_tube(work, tube)) == [measure_first, right]
 }
 
 test "tubes that no longer fit need pipe, and get it back if they're sized shorter" {
@@ -206,7 +214,7 @@ test "no tube is sized under 80 mm, and one that's held there rings as that leng
   work.size_from(60)
   expect work.tubes[1..].map(tube => (tube.length, tube.pitch)) == [(80, 328_125), (80, 328_125)]
   work.saw(67, 0, 80)
-  expect advice.for_tube(work, work.tubes[2]) == :at_shortest
+  expect advice.for_tube(work, work.tubes[2]) == Advice { finding: :stays_flat }
 }
 
 test "the longest tube of the thinnest pipe still has a pitch, by the flattest measurement" {

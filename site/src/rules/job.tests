@@ -1,9 +1,10 @@
 import random
-import ./advice
+import ./advice { Advice }
 import ./design { Design }
 import ./helpers { likely_entry }
 import ./pitch
 import ./progress { Refusal }
+import ./tube { Stage }
 
 fn cutting(entries: [Entry]) -> Design {
   var chosen = Design {}
@@ -161,6 +162,25 @@ fn Model.fits(self, planned: Progress) -> Bool {
   left.all(it => it >= 0)
 }
 
+// Where an unsawn tube is planned comes from the code, and `check` judges that by itself.
+fn Model.advice_for(self, tube: ModelTube, stage: Stage) -> Advice {
+  is_outdated = not tube.is_measured and tube.test != (@in_use?.1 else test_of(@chosen))
+  if is_outdated { return Advice { step: :measure_first } }
+
+  right = right_length(tube.test, tube.note)
+  to_saw = right + @chosen.allowance
+  var advised = match tube.sawn {
+    none if stage is :planned(piece) => Advice { step: :saw(piece, to_saw) }
+    none => Advice { step: :find_pipe(to_saw) }
+    some(length) if length > right => Advice { step: :trim_to(right) }
+    some(length) if length < right => Advice { finding: :short_by(right - length) }
+    some(_) => Advice { finding: :right }
+  }
+
+  if nearest_length(tube.test, tube.note) < 80 { advised.finding = :stays_flat }
+  advised
+}
+
 fn Model.check(self, before: Progress, work: Progress) {
   expect work.pieces.map(piece => Int(piece.left)) == @left
   expect @in_use == work.sizing.map(it => {
@@ -172,20 +192,7 @@ fn Model.check(self, before: Progress, work: Progress) {
     expect (Int(found.note), found.length, found.is_sawn())
       == (tube.note, length, tube.sawn is not none)
     expect pitch.in_hertz(found.pitch).is_near(hertz_at(tube.test, length), 0.0011)
-
-    is_outdated = not tube.is_measured and tube.test != (@in_use?.1 else test_of(@chosen))
-    expect (advice.for_tube(work, found) == :measure_first) == is_outdated
-    is_flat = nearest_length(tube.test, tube.note) < 80 and not is_outdated
-    expect advice.stays_flat(work, found) == is_flat
-
-    over = length - right_length(tube.test, tube.note)
-    expect match advice.for_tube(work, found) {
-      :measure_first => tube.sawn is not none
-      :trim_to(right) => over > 0 and right == length - over
-      :right => over == 0 and not is_flat
-      :at_shortest => over == 0 and is_flat
-      :short_by(lacking) => over < 0 and lacking == -over
-    }
+    expect advice.for_tube(work, found) == @advice_for(tube, found.stage)
   }
 
   planned = work.tubes.filter(tube => tube.stage is :planned(_)).map(tube => Int(tube.note))

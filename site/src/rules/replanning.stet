@@ -6,7 +6,6 @@ import ./progress { Piece }
 import ./tube { Stage, Tube }
 
 pub fn replan(tubes: [Tube], pieces: [Piece], pipe: Pipe) -> List<Tube> {
-  require every tube in tubes { tube.length > 0 }
   claim result.size == tubes.size
   claim every i, tube in tubes { is_replanned(result[i], tube, pieces.size) }
   claim every at, piece in pieces { planned_from(result, at, pipe) <= piece.left }

@@ -16,7 +16,7 @@ pub data Tube {
   pitch: Millihertz,
   stage: Stage,
   basis: Basis = :test_piece,
-}
+} where length >= shortest_tube
 
 pub fn Tube.is_sawn(self) -> Bool { @stage is :sawn(_) }
 
@@ -42,7 +42,7 @@ pub fn Tube.resized(self, reading: Reading, test_piece: TestPiece) -> Tube {
   rung(Tube { ..self, length, basis: :sizing(reading) }, test_piece)
 }
 
-pub fn right_length(constant: Int, note: Note) -> Int {
+fn right_length(constant: Int, note: Note) -> Int {
   claim result >= 80 and is_right(constant, result, note)
 
   max(pitch.nearest_length(constant, pitch.of_note(note)), shortest_tube)

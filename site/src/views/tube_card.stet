@@ -3,7 +3,7 @@ import icons { Icon }
 import widgets/toasts
 import ../bench
 import ../garden
-import ../rules/advice
+import ../rules/advice { Advice }
 import ../rules/entry
 import ../rules/job { Entry, Job }
 import ../rules/pitch { Note, name_of }
@@ -14,7 +14,6 @@ import ./wary_button { WaryButton }
 import ./words { mm, piece_name }
 
 const whole_millimeters = "A length is in whole millimeters."
-const stays_flat = "Its note needs a tube too short to hang, so it will ring flat."
 
 // Why an entry wasn't used. It may be true only of the job as it then stood.
 data Objection { reason: Text, job: Job? }
@@ -22,6 +21,7 @@ data Objection { reason: Text, job: Job? }
 pub view TubeCard(work: Progress, number: Int, tube: Tube) {
   live name = name_of(tube.note)
   live tuning = words.cents(pitch.cents_above(tube.pitch, tube.note))
+  live advised = advice.for_tube(work, tube)
 
   // This is kept here, since another tab's entry may replace the form that was refused.
   var refusal: Objection? = none
@@ -40,14 +40,14 @@ pub view TubeCard(work: Progress, number: Int, tube: Tube) {
       </button>
     </div>
     <p class="state">"{state_of(tube)} It rings at {words.hertz(tube.pitch)}, {@tuning}."</p>
-    <p class="advice" role="status">{advice_for(work, tube)}</p>
+    <p class="advice" role="status">{in_words(@advised)}</p>
     <div class="entries screen-only">
       if tube.is_sawn() {
         <TuningForms note={tube.note} is_measured={tube.is_measured()} refusal={edit @refusal}/>
       } else {
-        // The form starts over when this tube's plan changes, or a piece comes or goes.
+        // The form starts over when this tube's advice changes, or a piece comes or goes.
         <SawForm
-          key="{advice_for(work, tube)} {work.pieces.size}"
+          key={(@advised, work.pieces.size)}
           work={work}
           tube={tube}
           refusal={edit @refusal}
@@ -88,21 +88,22 @@ fn state_of(tube: Tube) -> Text {
   "It's {mm(tube.length)}, from {piece_name(piece)}{measured}."
 }
 
-fn advice_for(work: Progress, tube: Tube) -> Text {
-  step = match tube.stage {
-    :planned(piece) => "Saw {mm(work.saw_length(tube))} from {piece_name(piece)}."
-    :needs_pipe => "Find more pipe, and saw {mm(work.saw_length(tube))}."
-    :sawn(_) => match advice.for_tube(work, tube) {
-      :measure_first =>
-        "It was sawn before the rest were sized. Measure its pitch before you trim it."
-      :trim_to(length) => "Trim it to {mm(length)}."
-      :right => "It's right."
-      :at_shortest => return stays_flat
-      :short_by(lacking) => "It's {mm(lacking)} too short."
-    }
-  }
+fn in_words(advised: Advice) -> Text {
+  step = advised.step.map(it => match it {
+    :saw(piece, length) => "Saw {mm(length)} from {piece_name(piece)}."
+    :find_pipe(length) => "Find more pipe, and saw {mm(length)}."
+    :measure_first =>
+      "It was sawn before the rest were sized. Measure its pitch before you trim it."
+    :trim_to(length) => "Trim it to {mm(length)}."
+  })
 
-  if advice.stays_flat(work, tube) { "{step} {stays_flat}" } else { step }
+  finding = advised.finding.map(it => match it {
+    :right => "It's right."
+    :short_by(lacking) => "It's {mm(lacking)} too short."
+    :stays_flat => "Its note needs a tube too short to hang, so it will ring flat."
+  })
+
+  [step, finding].filter_map(sentence => sentence).join(" ")
 }
 
 view SawForm(work: Progress, tube: Tube, edit refusal: Objection?) {
