@@ -38,7 +38,9 @@ fn check_shelf() {
   text = Storage.get(:local, "shelf") else return
 
   // Reading a list replays all of its jobs, which is needless if it's the one that's shown.
-  if text != json.encode(@set_aside) and saving.is_shelf_damaged(text) { @damaged_shelf = text }
+  if text != json.encode(@set_aside) and saving.shelf_loss(text) is not none {
+    @damaged_shelf = text
+  }
 }
 
 fn change_shelf(make_change: pure fn(edit List<Design>)) {

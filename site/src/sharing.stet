@@ -7,6 +7,7 @@ import router
 import widgets/toasts
 import ./bench
 import ./rules/design { Design }
+import ./rules/saving
 
 pub action copy_link() {
   skip if running
@@ -48,13 +49,9 @@ fn query_for(shared: Design) -> Text {
 
 fn checksum(code: Str) -> Text { "{crc.crc32(0, code)}" }
 
-// Older links have no checksum, and still have to open.
+// A link isn't searched for damaged names, as a saved design is, since its checksum finds those.
+// Older links have none, and still have to open as they did.
 fn read_checked(code: Str, sent_sum: Text?) -> Design? {
   if sent_sum is some(sum) and sum != checksum(code) { return none }
-  read(code)
-}
-
-fn read(code: Str) -> Design? {
-  shared = try json.try_decode<Design>(try (try codec.from_base64(code)).utf8())
-  if shared.is_possible() { shared } else { none }
+  saving.decode_design(try (try codec.from_base64(code)).utf8())
 }

@@ -132,7 +132,7 @@ test "an older link, which has no checksum, still opens" {
 }
 
 test "a link can't carry what the form would turn down" {
-  expect read(codec.base64_url(`{"stock":[1,12000],"kerf":20}`))
+  expect read_checked(codec.base64_url(`{"stock":[1,12000],"kerf":20}`), none)
     == Design { stock: [1, 12_000], kerf: 20 }
   text = each(
     `{"stock":[0]}`,
@@ -153,7 +153,7 @@ test "a link can't carry what the form would turn down" {
     `{"job":{"notes":[65,69,72,74,77,79],"entries":[{"sawn":[69,2,899]}]}}`,
   )
 
-  expect read(codec.base64_url(text)) is none
+  expect read_checked(codec.base64_url(text), none) is none
 }
 
 test "a link opens the same job in another browser, where its entries can be undone" {

@@ -23,7 +23,8 @@ pub type Stock = List<PieceLength> where it.size <= most_pieces
 // Each step in size is a semitone lower.
 pub type ChimeSize = Int where 0 <= it <= largest_size
 
-// The defaults are for 25 mm aluminum tube.
+// The defaults are the sample, which is 25 mm aluminum tube. `stock` has to stay first, since
+// salvage.stet finds each design in a damaged list by that name.
 pub data Design {
   stock: Stock = [1800, 1200, 900],
   test_length: TestLength = 400,

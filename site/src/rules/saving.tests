@@ -4,7 +4,7 @@ test "what was saved reads back as it was" (first: Design, second: Design) {
   (design, other) = (made_possible(first), made_possible(second))
   expect read_design(json.encode(design)) == design
   expect read_shelf(json.encode([design, other])) == some([design, other])
-  expect not is_shelf_damaged(json.encode([design, other]))
+  expect shelf_loss(json.encode([design, other])) is none
 }
 
 test "a design with a wrong letter anywhere, or that's cut off, isn't read" (design: Design) {
@@ -54,7 +54,7 @@ test "an impossible job makes a damaged design, on the bench or set aside" {
   )
 
   text = in_progress.replace(sound, damaged)
-  expect read_design(text) is none and is_shelf_damaged("[{older},{text}]")
+  expect read_design(text) is none and shelf_loss("[{older},{text}]") == Loss.some_lost
   expect read_shelf("[{older},{text}]") == read_shelf("[{older}]")
   expect read_shelf("[{older},{in_progress}]")?.size == 2
 }
@@ -81,7 +81,8 @@ test "however one design in a list is damaged, she gets just those that can be r
       texts.insert(at % 3, damaged)
       if read_design(damaged) is some(misread) { readable.insert(at % 3, misread) }
       list = "[{texts.join(",")}]"
-      expect read_shelf(list) == readable and is_shelf_damaged(list) == (readable.size == 2)
+      expect read_shelf(list) == readable
+      expect shelf_loss(list) == (if readable.size == 2 { some(Loss.some_lost) } else { none })
     }
   }
 }
@@ -94,7 +95,8 @@ test "damage between the designs costs none, and a list that's cut off keeps the
     ("[{older},{in_progress[..200]}", 1),
   )
 
-  expect read_shelf(list)?.size == count and is_shelf_damaged(list)
+  expect read_shelf(list)?.size == count and shelf_loss(list) == Loss.some_lost
 }
 
-expect read_shelf("[]")?.size == 0 and not is_shelf_damaged("[]")
+expect read_shelf("[]")?.size == 0 and shelf_loss("[]") is none
+expect ["", "[7]"].all(text => read_shelf(text) is none and shelf_loss(text) == Loss.all_lost)
