@@ -49,7 +49,7 @@ view Page() {
     <Scene/>
     <div class="workshop">
       <Header/>
-      if not bench.set_aside.is_empty() { <Shelf/> }
+      <Shelf/>
       <Controls/>
       <PipeForm/>
       if bench.work is some(work) and bench.chime is some(chime) {

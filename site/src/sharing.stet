@@ -8,6 +8,7 @@ import widgets/toasts
 import ./bench
 import ./rules/design { Design }
 import ./rules/saving
+import ./shelf
 
 pub action copy_link() {
   skip if running
@@ -37,7 +38,7 @@ pub fn open_link() {
   } else if was_unreadable {
     said = "This chime is from the link. Your saved design couldn't be read."
     toasts.show(said, kind: :warning, duration: 0s)
-  } else if bench.set_aside.has(own) {
+  } else if shelf.designs.has(own) {
     toasts.show("This chime is from the link. Yours is set aside.")
   }
 }

@@ -3,6 +3,7 @@ import icons { Icon }
 import widgets/dialog
 import widgets/toasts
 import ../bench
+import ../damage
 import ../rules/job { Entry, Job }
 import ../rules/pitch { name_of }
 import ../rules/progress { Progress }
@@ -44,7 +45,7 @@ pub view AtTheSaw(work: Progress) {
 
 fn obstacles_to_cutting() -> List<Text> {
   var obstacles = List<Text>()
-  if bench.has_design_notice {
+  if damage.design_notice.shown is not none {
     obstacles.push(
       "No job was started, since these are the sample's figures. "
         + "Enter your own, or dismiss the notice at the top of the page."

@@ -3,13 +3,16 @@
 import widgets/dialog
 import ../bench
 import ../rules/design { Design }
+import ../shelf
 import ./words { mm }
 
 pub view Shelf() {
+  if shelf.designs.is_empty() { return }
+
   <section id="shelf" class="screen-only">
     <h2>"Set aside"</h2>
     <ul class="list" tabindex="-1">
-      for i, kept in bench.set_aside key i { <Row number={i + 1} kept={kept}/> }
+      for i, kept in shelf.designs key i { <Row number={i + 1} kept={kept}/> }
     </ul>
   </section>
 }
@@ -45,7 +48,7 @@ action ask_to_discard(kept: Design) {
     accept: "Discard it",
     is_destructive: true,
   ) {
-    bench.discard(kept)
+    shelf.discard(kept)
   }
 }
 

@@ -3,11 +3,13 @@ import json
 import test_tabs { BrowserTab, css, open_tab, wait }
 import ./helpers { column, enabled_buttons, enter, fanfare, link_to, refusals, reload_with }
 
+import ./rules/design { Design }
+
 with test_tabs
 
 const cut_off = `{"stock":[2400,950],"test_len`
 
-const design_notice = "Your saved design couldn't be read, so these are the sample's figures. "
+const design_lost = "Your saved design couldn't be read, so these are the sample's figures. "
   + "Enter your own pipe and test piece before you saw."
 
 const all_lost = "The designs that you set aside couldn't be read."
@@ -28,10 +30,10 @@ test "a design that can't be read gives the sample, with a notice until she chan
     each(cut_off, json.encode(Design {}).replace(`"count":6`, `"count":9`)),
   )
   expect column(tab, "Length") == ["657 mm", "585 mm", "537 mm", "507 mm", "465 mm", "438 mm"]
-  expect notices(tab) == [design_notice]
+  expect notices(tab) == [design_lost]
   tab.set_frame_rate(1)
   wait(1m)
-  expect notices(tab) == [design_notice]
+  expect notices(tab) == [design_lost]
   tab.click("Hijaz")
   expect notices(tab) == []
   tab.reload()
@@ -67,7 +69,7 @@ test "however her design is damaged, she gets all of her figures, or the sample 
   expect own != sample and notices(tab) == []
   misread = damaged(json.encode(hers)).filter(text => {
     reload_with(tab, "design", text)
-    if figures(tab) == sample { notices(tab) != [design_notice] } else { figures(tab) != own }
+    if figures(tab) == sample { notices(tab) != [design_lost] } else { figures(tab) != own }
   })
 
   expect misread == []
@@ -102,10 +104,10 @@ test "the notice outlasts whatever leaves the design as it is, and is printed" {
   tab.type("Breeze", "0")
   enter(tab, "Test pitch", "942")
   enter(tab, "Test length", "1")
-  expect notices(tab) == [design_notice]
+  expect notices(tab) == [design_lost]
   tab.reload()
   tab.set_printing(true)
-  expect tab.is_visible(design_notice)
+  expect tab.is_visible(design_lost)
 }
 
 test "no button but Dismiss takes the notice away and leaves the sample's figures" {
@@ -116,7 +118,7 @@ test "no button but Dismiss takes the notice away and leaves the sample's figure
   hiding = buttons.filter(button => {
     reload_with(tab, "design", cut_off)
     tab.click(button)
-    notices(tab) != [design_notice] and figures(tab) == sample and tab.count(css(".piece")) == 3
+    notices(tab) != [design_lost] and figures(tab) == sample and tab.count(css(".piece")) == 3
   })
 
   expect hiding == ["Dismiss"]
@@ -152,7 +154,7 @@ test "a change that couldn't be saved doesn't hide the notice from the next visi
   tab.click("Hijaz")
   expect notices(tab) == []
   tab.reload()
-  expect notices(tab) == [design_notice]
+  expect notices(tab) == [design_lost]
 }
 
 test "a link that takes the place of a design that can't be read says so" {
@@ -168,7 +170,7 @@ test "a job that's impossible gives the sample and the notice" {
   tab = open_saved("design", `{"job":JOB}`.replace("JOB", job))
   expect notices(tab) == [] and column(tab, "From")[1] == "C, sawn"
   reload_with(tab, "design", `{"job":JOB}`.replace("JOB", job.replace("898", "899")))
-  expect notices(tab) == [design_notice] and tab.is_visible("Start cutting")
+  expect notices(tab) == [design_lost] and tab.is_visible("Start cutting")
 }
 
 const own_figures = "No job was started, since these are the sample's figures. "
@@ -180,9 +182,9 @@ test "no job starts until the notice is dismissed" {
   for _ in 0..2 {
     tab.click("Start cutting")
     expect not tab.is_disabled("Mood") and refusals(tab) == [own_figures]
-    expect notices(tab) == [design_notice] and tab.stored(:local, "design") == cut_off
+    expect notices(tab) == [design_lost] and tab.stored(:local, "design") == cut_off
     tab.set_printing(true)
-    expect tab.is_visible(design_notice)
+    expect tab.is_visible(design_lost)
     tab.set_printing(false)
     tab.reload()
   }
@@ -287,7 +289,7 @@ test "a misspelled name is damage in a saved design, but not in an older link" {
   expect notices(tab) == []
   reload_with(tab, "design", misspelled)
   expect tab.texts(css(".sums b")) == ["A · 1,800 mm", "B · 1,200 mm", "C · 900 mm"]
-  expect notices(tab) == [design_notice]
+  expect notices(tab) == [design_lost]
 }
 
 test "she's told afresh if the sample has to stand in again" {
@@ -298,15 +300,15 @@ test "she's told afresh if the sample has to stand in again" {
   expect notices(tab) == []
   tab.store(:local, "design", json.encode(Design {}))
   tab.store(:local, "design", cut_off)
-  expect notices(tab) == [design_notice]
+  expect notices(tab) == [design_lost]
 }
 
 test "each notice is dismissed by itself" {
   set_time_limit(120s)
   tab = open_saved("design", cut_off)
   reload_with(tab, "shelf", cut_off)
-  expect notices(tab) == [design_notice, all_lost]
-  (dismissed, left) = each(("first", all_lost), ("last", design_notice))
+  expect notices(tab) == [design_lost, all_lost]
+  (dismissed, left) = each(("first", all_lost), ("last", design_lost))
   tab.click(css(".notice:{dismissed}-child button"))
   expect notices(tab) == [left]
 }
