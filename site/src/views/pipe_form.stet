@@ -4,7 +4,7 @@ import widgets/toasts
 import ../bench
 import ../garden
 import ../rules/design { PieceLength, most_pieces }
-import ../rules/entry
+import ../rules/numerals
 import ../rules/hanging { Diameter }
 import ../rules/pitch { TestHertz, TestLength }
 import ../rules/plan { Allowance, Kerf }
@@ -153,13 +153,16 @@ view Measure(label: Str, shown: Str, on.enter: Text, unit: Str = "mm", can_lock:
 }
 
 fn read_piece(typed: Str) -> PieceLength? {
-  if entry.whole(typed) is some(number) and PieceLength.of(number) is some(length) { return length }
+  if numerals.whole(typed) is some(number) and PieceLength.of(number) is some(length) {
+    return length
+  }
+
   advise("A piece's length is in whole millimeters, from 1 to 12,000.")
   none
 }
 
 fn set_test_length(typed: Str) {
-  if entry.whole(typed) is some(number) and TestLength.of(number) is some(length) {
+  if numerals.whole(typed) is some(number) and TestLength.of(number) is some(length) {
     bench.change(it => it.test_length = length)
   } else {
     advise("The test length is in whole millimeters, from 50 to 3,000.")
@@ -167,7 +170,7 @@ fn set_test_length(typed: Str) {
 }
 
 fn set_test_pitch(typed: Str) {
-  if entry.hundredths(typed) is some(number) and TestHertz.of(number) is some(hertz) {
+  if numerals.hundredths(typed) is some(number) and TestHertz.of(number) is some(hertz) {
     bench.change(it => it.test_hertz = hertz)
   } else {
     advise("The test pitch is in hertz, from 20 to 10,000.")
@@ -175,7 +178,7 @@ fn set_test_pitch(typed: Str) {
 }
 
 fn set_diameter(typed: Str) {
-  if entry.whole(typed) is some(number) and Diameter.of(number) is some(diameter) {
+  if numerals.whole(typed) is some(number) and Diameter.of(number) is some(diameter) {
     bench.change(it => it.diameter = diameter)
   } else {
     advise("The diameter is in whole millimeters, from 5 to 100.")
@@ -183,7 +186,7 @@ fn set_diameter(typed: Str) {
 }
 
 fn set_kerf(typed: Str) {
-  if entry.whole(typed) is some(number) and Kerf.of(number) is some(kerf) {
+  if numerals.whole(typed) is some(number) and Kerf.of(number) is some(kerf) {
     bench.change(it => it.kerf = kerf)
   } else {
     advise("The saw loss is in whole millimeters, from 0 to 20. Round it up.")
@@ -191,7 +194,7 @@ fn set_kerf(typed: Str) {
 }
 
 fn set_allowance(typed: Str) {
-  if entry.whole(typed) is some(number) and Allowance.of(number) is some(allowance) {
+  if numerals.whole(typed) is some(number) and Allowance.of(number) is some(allowance) {
     bench.change(it => it.allowance = allowance)
   } else {
     advise("Cut long by is in whole millimeters, from 0 to 20.")

@@ -4,7 +4,7 @@ import widgets/toasts
 import ../bench
 import ../garden
 import ../rules/advice { Advice }
-import ../rules/entry
+import ../rules/numerals
 import ../rules/job { Entry, Job }
 import ../rules/pitch { Note, name_of }
 import ../rules/plan { shortest_tube }
@@ -112,7 +112,7 @@ view SawForm(work: Progress, tube: Tube, edit refusal: Objection?) {
   var typed = "{work.saw_length(tube)}"
 
   fn mark_sawn() {
-    @refusal = if entry.whole(@typed) is some(length) {
+    @refusal = if numerals.whole(@typed) is some(length) {
       make(:sawn(tube.note, @piece, length))
     } else {
       object(whole_millimeters)
@@ -151,7 +151,7 @@ view TuningForms(note: Note, is_measured: Bool, edit refusal: Objection?) {
   }
 
   fn measure() {
-    @refusal = if entry.hundredths(@hertz) is some(measured) {
+    @refusal = if numerals.hundredths(@hertz) is some(measured) {
       make(:measured(note, measured))
     } else {
       object("A pitch is a number of hertz.")
@@ -161,7 +161,7 @@ view TuningForms(note: Note, is_measured: Bool, edit refusal: Objection?) {
   }
 
   fn trim() {
-    @refusal = if entry.whole(@length) is some(trimmed) {
+    @refusal = if numerals.whole(@length) is some(trimmed) {
       make(:trimmed(note, trimmed))
     } else {
       object(whole_millimeters)
