@@ -19,9 +19,8 @@ view Notice(notice: damage.notice) {
 
 fn in_words(damaged: Damaged) -> Text {
   match damaged {
-    :design =>
-      "Your saved design couldn't be read, so these are the sample's figures. "
-        + "Enter your own pipe and test piece before you saw."
+    :design => "Your saved design couldn't be read, so these are the sample's figures. "
+      + "Enter your own pipe and test piece before you saw."
     :shelf(found) => match found.loss {
       :all_lost => "The designs that you set aside couldn't be read."
       :some_lost => "Some of the designs that you set aside couldn't be read."

@@ -9,6 +9,7 @@ import ../rules/hanging { Diameter }
 import ../rules/pitch { TestHertz, TestLength }
 import ../rules/plan { Allowance, Kerf }
 import ../rules/tone { Metal }
+import ./number_field { NumberField }
 import ./words
 
 // What she has typed in Another. That field is only there while there's room for a piece.
@@ -28,17 +29,27 @@ pub view PipeForm() {
           for metal in Metal.all { <option value={metal.name}>{metal.label}</option> }
         </select>
       </label>
-      <Measure
+      <Figure
         label="Outside diameter"
-        shown="{bench.chosen.diameter}"
+        figure={bench.chosen.diameter}
         can_lock={false}
-        on.enter={set_diameter(value)}
+        parse={typed => Diameter.of(try numerals.whole(typed))}
+        rule="The diameter is in whole millimeters, from 5 to 100."
+        on.enter={bench.change(it => it.diameter = value)}
       />
-      <Measure label="Saw loss per cut" shown="{bench.chosen.kerf}" on.enter={set_kerf(value)}/>
-      <Measure
+      <Figure
+        label="Saw loss per cut"
+        figure={bench.chosen.kerf}
+        parse={typed => Kerf.of(try numerals.whole(typed))}
+        rule="The saw loss is in whole millimeters, from 0 to 20. Round it up."
+        on.enter={bench.change(it => it.kerf = value)}
+      />
+      <Figure
         label="Cut long by"
-        shown="{bench.chosen.allowance}"
-        on.enter={set_allowance(value)}
+        figure={bench.chosen.allowance}
+        parse={typed => Allowance.of(try numerals.whole(typed))}
+        rule="Cut long by is in whole millimeters, from 0 to 20."
+        on.enter={bench.change(it => it.allowance = value)}
       />
     </div>
   </section>
@@ -70,7 +81,7 @@ view Piece(piece: Int, length: Int) {
       inputmode="numeric"
       value="{length}"
       disabled={bench.is_cutting}
-      on.change={bench.resize_piece(piece, read_piece(value) else return)}
+      on.change={bench.resize_piece(piece, piece_or_refuse(value) else return)}
     />
     <span>"mm"</span>
     <button
@@ -86,7 +97,7 @@ view Piece(piece: Int, length: Int) {
 
 view AnotherPiece() {
   fn add() {
-    bench.add_piece(read_piece(@another) else return)
+    bench.add_piece(piece_or_refuse(@another) else return)
     @another = ""
   }
 
@@ -116,16 +127,20 @@ view TestPieceFields() {
       "that the tuner didn't catch an overtone."
     </p>
     <div class="fields">
-      <Measure
+      <Figure
         label="Test length"
-        shown="{bench.chosen.test_length}"
-        on.enter={set_test_length(value)}
+        figure={bench.chosen.test_length}
+        parse={typed => TestLength.of(try numerals.whole(typed))}
+        rule="The test length is in whole millimeters, from 50 to 3,000."
+        on.enter={bench.change(it => it.test_length = value)}
       />
-      <Measure
+      <Figure
         label="Test pitch"
         unit="Hz"
-        shown="{bench.chosen.test_hertz}"
-        on.enter={set_test_pitch(value)}
+        figure={bench.chosen.test_hertz}
+        parse={typed => TestHertz.of(try numerals.hundredths(typed))}
+        rule="The test pitch is in hertz, from 20 to 10,000."
+        on.enter={bench.change(it => it.test_hertz = value)}
       />
       <button id="test-note" data-rings="" on.click={garden.tap_test_piece()}>
         <Icon name={icons.volume_2}/><span class="sr-only">"Hear the test piece: "</span>
@@ -135,72 +150,36 @@ view TestPieceFields() {
   </div>
 }
 
-// The field goes back to `shown` if what's entered isn't taken, so it always agrees with the plan.
-view Measure(label: Str, shown: Str, on.enter: Text, unit: Str = "mm", can_lock: Bool = true) {
-  <label>
-    {label}
-    <span class="input">
-      <input
-        aria-label={label}
-        inputmode="decimal"
-        value={shown}
-        disabled={can_lock and bench.is_cutting}
-        on.change={on.enter(value)}
-      />
-      <span>{unit}</span>
-    </span>
-  </label>
+// One of the design's figures. What `parse` doesn't take is refused with the `rule`, and the field
+// goes back to the figure, so it always agrees with the plan.
+view Figure<T: Shown + Copy + Owned>(
+  label: Str,
+  figure: T,
+  parse: fn(Str) -> T?,
+  rule: Str,
+  on.enter: T,
+  unit: Str = "mm",
+  can_lock: Bool = true,
+) {
+  <NumberField
+    label={label}
+    unit={unit}
+    aria-label={label}
+    value="{figure}"
+    disabled={can_lock and bench.is_cutting}
+    on.change={on.enter(parse(value) else return refuse(rule))}
+  />
 }
 
-fn read_piece(typed: Str) -> PieceLength? {
+fn piece_or_refuse(typed: Str) -> PieceLength? {
   if numerals.whole(typed) is some(number) and PieceLength.of(number) is some(length) {
     return length
   }
 
-  advise("A piece's length is in whole millimeters, from 1 to 12,000.")
+  refuse("A piece's length is in whole millimeters, from 1 to 12,000.")
   none
 }
 
-fn set_test_length(typed: Str) {
-  if numerals.whole(typed) is some(number) and TestLength.of(number) is some(length) {
-    bench.change(it => it.test_length = length)
-  } else {
-    advise("The test length is in whole millimeters, from 50 to 3,000.")
-  }
-}
-
-fn set_test_pitch(typed: Str) {
-  if numerals.hundredths(typed) is some(number) and TestHertz.of(number) is some(hertz) {
-    bench.change(it => it.test_hertz = hertz)
-  } else {
-    advise("The test pitch is in hertz, from 20 to 10,000.")
-  }
-}
-
-fn set_diameter(typed: Str) {
-  if numerals.whole(typed) is some(number) and Diameter.of(number) is some(diameter) {
-    bench.change(it => it.diameter = diameter)
-  } else {
-    advise("The diameter is in whole millimeters, from 5 to 100.")
-  }
-}
-
-fn set_kerf(typed: Str) {
-  if numerals.whole(typed) is some(number) and Kerf.of(number) is some(kerf) {
-    bench.change(it => it.kerf = kerf)
-  } else {
-    advise("The saw loss is in whole millimeters, from 0 to 20. Round it up.")
-  }
-}
-
-fn set_allowance(typed: Str) {
-  if numerals.whole(typed) is some(number) and Allowance.of(number) is some(allowance) {
-    bench.change(it => it.allowance = allowance)
-  } else {
-    advise("Cut long by is in whole millimeters, from 0 to 20.")
-  }
-}
-
-fn advise(advice: Str) {
-  toasts.show("That wasn't used. {advice}", kind: :warning, duration: 8s)
+fn refuse(reason: Str) {
+  toasts.show(words.refusal(reason), kind: :warning, duration: 8s)
 }

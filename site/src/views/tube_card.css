@@ -12,8 +12,7 @@ form {
   align-items: end;
 }
 
-form > * { margin: 0 }
+form > :global(*) { margin: 0 }
 form button { place-self: end stretch }
-input { min-width: 0; width: 100% }
 .whole { grid-column: 1 / -1 }
 .scrap { justify-self: start }

@@ -10,6 +10,7 @@ import ../rules/pitch { Note, name_of }
 import ../rules/plan { shortest_tube }
 import ../rules/progress { Progress, Refusal }
 import ../rules/tube { Tube }
+import ./number_field { NumberField }
 import ./wary_button { WaryButton }
 import ./words { mm, piece_name }
 
@@ -55,7 +56,7 @@ pub view TubeCard(work: Progress, number: Int, tube: Tube) {
       }
       // This is beside the fields, since a phone's keyboard would cover a toast.
       if @refusal is some(refusal) and refusal.job == bench.chosen.job {
-        <p class="danger" role="alert">"That wasn't used. {refusal.reason}"</p>
+        <p class="danger" role="alert">{words.refusal(refusal.reason)}</p>
       }
       if tube.is_sawn() {
         <button
@@ -128,7 +129,12 @@ view SawForm(work: Progress, tube: Tube, edit refusal: Objection?) {
         }
       </select>
     </label>
-    <Field label="Sawn length" name={@name} unit="mm" typed={edit @typed}/>
+    <NumberField
+      label="Sawn length"
+      unit="mm"
+      aria-label="Sawn length of {@name}"
+      value={edit @typed}
+    />
     <button aria-label="Mark sawn: {@name}">"Mark sawn"</button>
   </form>
 }
@@ -171,7 +177,12 @@ view TuningForms(note: Note, is_measured: Bool, edit refusal: Objection?) {
   }
 
   <form on.submit={measure()}>
-    <Field label="Measured pitch" name={@name} unit="Hz" typed={edit @hertz}/>
+    <NumberField
+      label="Measured pitch"
+      unit="Hz"
+      aria-label="Measured pitch of {@name}"
+      value={edit @hertz}
+    />
     <button aria-label="Enter pitch of {@name}">"Enter pitch"</button>
   </form>
   if is_measured {
@@ -185,7 +196,12 @@ view TuningForms(note: Note, is_measured: Bool, edit refusal: Objection?) {
     </WaryButton>
   }
   <form on.submit={trim()}>
-    <Field label="Trimmed length" name={@name} unit="mm" typed={edit @length}/>
+    <NumberField
+      label="Trimmed length"
+      unit="mm"
+      aria-label="Trimmed length of {@name}"
+      value={edit @length}
+    />
     <button aria-label="Enter trim of {@name}">"Enter trim"</button>
   </form>
 }
@@ -204,16 +220,6 @@ fn scrap(note: Note) -> Objection? {
   }
 
   none
-}
-
-view Field(label: Str, name: Str, unit: Str, edit typed: Text) {
-  <label>
-    {label}
-    <span class="input">
-      <input aria-label="{label} of {name}" inputmode="decimal" value={edit @typed}/>
-      <span>{unit}</span>
-    </span>
-  </label>
 }
 
 fn make(made: Entry) -> Objection? {

@@ -1,4 +1,4 @@
-// How the page writes its numbers and names.
+// How the page writes its numbers, names and refusals.
 import ../rules/pitch { Millihertz }
 
 pub fn mm(length: Int) -> Text { "{length.with_commas()} mm" }
@@ -12,3 +12,5 @@ pub fn cents(above: Int) -> Text {
 }
 
 pub fn hertz(rung: Millihertz) -> Text { "{pitch.in_hertz(rung).to_fixed(1)} Hz" }
+
+pub fn refusal(reason: Str) -> Text { "That wasn't used. {reason}" }

@@ -1,0 +1,1 @@
+input { min-width: 0; width: 100% }
