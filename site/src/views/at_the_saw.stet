@@ -33,7 +33,7 @@ pub view AtTheSaw(work: Progress) {
         <WaryButton
           class="primary"
           message_id="not-started"
-          obstacles={obstacles_to_cutting()}
+          reasons_to_refuse={reasons_not_to_start()}
           on.press={bench.start_cutting()}
         >
           "Start cutting"
@@ -43,20 +43,20 @@ pub view AtTheSaw(work: Progress) {
   </section>
 }
 
-fn obstacles_to_cutting() -> List<Text> {
-  var obstacles = List<Text>()
+fn reasons_not_to_start() -> List<Text> {
+  var reasons = List<Text>()
   if damage.design_notice.shown is not none {
-    obstacles.push(
+    reasons.push(
       "No job was started, since these are the sample's figures. "
         + "Enter your own, or dismiss the notice at the top of the page."
     )
   }
 
   if pipe_form.has_unentered_piece {
-    obstacles.push("No job was started. Under Your pipe, enter or clear the length in Another.")
+    reasons.push("No job was started. Under Your pipe, enter or clear the length in Another.")
   }
 
-  obstacles
+  reasons
 }
 
 view Tools(work: Progress, job: Job) {

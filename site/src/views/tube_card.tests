@@ -4,6 +4,7 @@ import ../helpers {
   accounts, card, column, enter, one_long_piece, refusals, saw, size_from_f4, start_cutting,
 }
 import ../rules/design { Design }
+import ../rules/job { Entry }
 
 with test_tabs
 

@@ -1,31 +1,31 @@
-// A button that does nothing while there's an obstacle. A press then shows the obstacles beside it,
+// A button that refuses a press while there's a reason to. It then shows the reasons beside it,
 // until they've gone.
 
 pub view WaryButton(
   message_id: HtmlName,
-  obstacles: List<Text>,
+  reasons_to_refuse: List<Text>,
   on.press,
   children: view(),
   ...button,
 ) {
-  var is_objecting = false
+  var has_refused = false
 
-  task drop_objection {
-    run while obstacles.is_empty()
+  task forget_refusal {
+    run while reasons_to_refuse.is_empty()
 
-    @is_objecting = false
+    @has_refused = false
   }
 
   fn press() {
-    if obstacles.is_empty() { return on.press() }
-    @is_objecting = true
+    if reasons_to_refuse.is_empty() { return on.press() }
+    @has_refused = true
     Window.scroll_into_view(message_id)
   }
 
   <button on.click={press()} ...>children()</button>
-  if @is_objecting {
+  if @has_refused {
     <div id={message_id}>
-      for obstacle in obstacles { <p class="danger" role="alert">{obstacle}</p> }
+      for reason in reasons_to_refuse { <p class="danger" role="alert">{reason}</p> }
     </div>
   }
 }
