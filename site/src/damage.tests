@@ -1,7 +1,9 @@
-import codec
 import json
 import test_tabs { BrowserTab, css, open_tab, wait }
-import ./helpers { column, enabled_buttons, enter, fanfare, link_to, refusals, reload_with }
+import ./helpers {
+  column, enabled_buttons, enter, fanfare, link_carrying, link_to, open_saved, refusals,
+  reload_with, shelved_pipe,
+}
 
 import ./rules/design { Design }
 
@@ -14,12 +16,6 @@ const design_lost = "Your saved design couldn't be read, so these are the sample
 
 const all_lost = "The designs that you set aside couldn't be read."
 const some_lost = "Some of the designs that you set aside couldn't be read."
-
-fn open_saved(key: Str, text: Str) -> BrowserTab {
-  tab = open_tab("/")
-  reload_with(tab, key, text)
-  tab
-}
 
 fn notices(tab: BrowserTab) -> List<Text> { tab.texts(css(".notice p")) }
 
@@ -159,7 +155,7 @@ test "a change that couldn't be saved doesn't hide the notice from the next visi
 
 test "a link that takes the place of a design that can't be read says so" {
   tab = open_saved("design", cut_off)
-  tab.visit("/?chime={codec.base64_url(json.encode(each(hers, Design {})))}")
+  tab.visit(link_to(each(hers, Design {})))
   tab.set_frame_rate(1)
   wait(1m)
   expect tab.is_visible("This chime is from the link. Your saved design couldn't be read.")
@@ -196,31 +192,26 @@ test "no job starts until the notice is dismissed" {
   expect tab.is_disabled("Mood")
 }
 
-// The pipe that each design in Set aside has.
-fn listed(tab: BrowserTab) -> List<Text> {
-  tab.texts(css("#shelf small")).map(line => Text(line.cut(' ').0))
-}
-
 test "a link doesn't hide that the designs that she set aside couldn't be read" {
   set_time_limit(120s)
   tab = open_saved("design", `{"stock":[2400,950]}`)
   tab.store(:local, "shelf", `[{"stock":[3000],"test_len`, is_heard: false)
   tab.visit(link_to(fanfare))
-  expect tab.value("Length of piece A") == "1100" and listed(tab) == ["3,350"]
+  expect tab.value("Length of piece A") == "1100" and shelved_pipe(tab) == ["3,350"]
   expect notices(tab) == [all_lost]
 }
 
 test "a design that's beside a damaged one stays listed, and the notice outlasts the next" {
   set_time_limit(120s)
   tab = open_saved("shelf", `[{"stock":[2222]},{"stock":[3333],"job":{"notes":[1],"entries":[]}}]`)
-  expect listed(tab) == ["2,222"] and notices(tab) == [some_lost]
+  expect shelved_pipe(tab) == ["2,222"] and notices(tab) == [some_lost]
   for button in ["Start cutting", "Mark sawn: F4", "Back to the dials", "Set the job aside"] {
     tab.click(button)
   }
 
-  expect listed(tab) == ["2,222", "3,900"] and notices(tab) == [some_lost]
+  expect shelved_pipe(tab) == ["2,222", "3,900"] and notices(tab) == [some_lost]
   tab.reload()
-  expect listed(tab) == ["2,222", "3,900"] and notices(tab) == []
+  expect shelved_pipe(tab) == ["2,222", "3,900"] and notices(tab) == []
 }
 
 type Arrival = reload | link | other_tab | unheard
@@ -234,7 +225,7 @@ test "however she comes upon damage in Set aside, she's told, and keeps all that
   tab.store(:local, "shelf", "[{first},{bad},{last}]", is_heard: arrival == :other_tab)
   if arrival == :reload { tab.reload() }
   if arrival is :reload | :other_tab {
-    expect listed(tab) == ["1,111", "2,222"] and notices(tab) == [some_lost]
+    expect shelved_pipe(tab) == ["1,111", "2,222"] and notices(tab) == [some_lost]
   }
 
   // Either of these sets one more aside, which rewrites the list.
@@ -246,7 +237,7 @@ test "however she comes upon damage in Set aside, she's told, and keeps all that
     }
   }
 
-  expect listed(tab) == ["1,111", "2,222", "2,000"] and notices(tab) == [some_lost]
+  expect shelved_pipe(tab) == ["1,111", "2,222", "2,000"] and notices(tab) == [some_lost]
   tab.click("Discard design 1")
   tab.click("Discard it")
   tab.click("Bring back design 1")
@@ -260,9 +251,9 @@ test "once the notice of Set aside is dismissed, only new damage brings it back"
   tab = open_saved("shelf", `[{"stock":[1111]},7,{"stock":[2222]}]`)
   tab.click("Dismiss")
   tab.click("Bring back design 1")
-  expect listed(tab) == ["2,222"] and notices(tab) == []
+  expect shelved_pipe(tab) == ["2,222"] and notices(tab) == []
   tab.store(:local, "shelf", "[")
-  expect listed(tab) == ["2,222"] and notices(tab) == [all_lost]
+  expect shelved_pipe(tab) == ["2,222"] and notices(tab) == [all_lost]
 }
 
 test "Start cutting gives both of its reasons, and any change to the design clears the notice" {
@@ -284,7 +275,7 @@ test "Start cutting gives both of its reasons, and any change to the design clea
 test "a misspelled name is damage in a saved design, but not in an older link" {
   set_time_limit(120s)
   misspelled = `{"stock":[2000],"kerg":3}`
-  tab = open_tab("/?chime={codec.base64_url(misspelled)}")
+  tab = open_tab(link_carrying(misspelled))
   expect tab.texts(css(".sums b")) == ["A · 2,000 mm"] and tab.value("Saw loss per cut") == "2"
   expect notices(tab) == []
   reload_with(tab, "design", misspelled)

@@ -1,7 +1,9 @@
 import codec
 import json
-import test_tabs { BrowserTab, css, open_tab }
+import test_tabs { BrowserTab, css, open_blank_tab }
 import ./rules/design { Design }
+import ./rules/helpers as rule_helpers { cutting }
+import ./rules/job { Entry }
 
 // A chime that's easy to work out by hand. A5 is 400 mm, so A4 is 566, C♯5 is 504 and E5 is 462.
 pub const fanfare = Design {
@@ -16,18 +18,32 @@ pub const fanfare = Design {
   count: 4,
 }
 
-pub fn open_with(saved: Design) -> BrowserTab {
-  tab = open_tab("/")
-  tab.store(:local, "design", json.encode(saved))
+// A visit that finds this text in the browser's storage.
+pub fn open_saved(key: Str, text: Str) -> BrowserTab {
+  tab = open_blank_tab()
+  tab.store(:local, key, text, is_heard: false)
+  tab.visit("/")
   tab
 }
+
+pub fn open_with(saved: Design) -> BrowserTab { open_saved("design", json.encode(saved)) }
 
 pub fn reload_with(tab: BrowserTab, key: Str, text: Str) {
   tab.store(:local, key, text, is_heard: false)
   tab.reload()
 }
 
-pub fn link_to(shared: Design) -> Text { "/?chime={codec.base64_url(json.encode(shared))}" }
+// Another tab saves a job on the sample, and this one doesn't hear of it. Returns what's saved.
+pub fn save_unheard_job(tab: BrowserTab, entries: [Entry]) -> Text {
+  saved = json.encode(cutting(entries))
+  tab.store(:local, "design", saved, is_heard: false)
+  saved
+}
+
+// These are older links, which have no checksum.
+pub fn link_carrying(text: Str) -> Text { "/?chime={codec.base64_url(text)}" }
+
+pub fn link_to(shared: Design) -> Text { link_carrying(json.encode(shared)) }
 
 pub fn enter(tab: BrowserTab, field: Str, text: Str) {
   tab.type(field, text)
@@ -47,6 +63,16 @@ pub fn enabled_buttons(tab: BrowserTab) -> List<Text> {
 pub fn column(tab: BrowserTab, heading: Str) -> List<Text> {
   at = tab.texts(css(".tubes thead th")).find(heading) else panic("no such column")
   tab.texts(css(".tubes tbody tr > :nth-child({at + 1})"))
+}
+
+// A dial's large figure and its small line.
+pub fn dial(tab: BrowserTab, id: Str) -> List<Text> {
+  tab.texts(css("#{id}-dial :is(strong, small)"))
+}
+
+// How many millimeters of pipe each design in Set aside has.
+pub fn shelved_pipe(tab: BrowserTab) -> List<Text> {
+  tab.texts(css("#shelf small")).map(line => Text(line.cut(' ').0))
 }
 
 pub fn start_cutting(chosen: Design = Design {}) -> BrowserTab {

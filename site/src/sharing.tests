@@ -1,7 +1,8 @@
 import random
 import test_tabs { BrowserTab, css, open_tab, wait }
 import ./helpers {
-  accounts, column, enter, fanfare, one_long_piece, open_with, size_from_f4, start_cutting, tune_f4,
+  accounts, column, enter, fanfare, link_carrying, link_to, one_long_piece, open_with, size_from_f4,
+  start_cutting, tune_f4,
 }
 import ./rules/helpers as rule_helpers { made_possible }
 import ./rules/job { Job }
@@ -94,7 +95,7 @@ test "whatever links she opens, she can get back to every design as she left it"
 
 test "a damaged link changes nothing" {
   tab = open_with(fanfare)
-  tab.visit("/?chime={each("eyJzdG9", codec.base64_url(`{"kerf":-5}`))}")
+  tab.visit(each(Text("/?chime=eyJzdG9"), link_carrying(`{"kerf":-5}`)))
   expect tab.is_visible("That link is damaged, so its chime couldn't be opened.")
   expect column(tab, "Length")[0] == "566 mm"
 }
@@ -127,7 +128,7 @@ test "a link gives the design that was sent, and no other if it's damaged" (draw
 }
 
 test "an older link, which has no checksum, still opens" {
-  tab = open_tab("/?chime={codec.base64_url(json.encode(fanfare))}")
+  tab = open_tab(link_to(fanfare))
   expect column(tab, "Length")[0] == "566 mm"
 }
 

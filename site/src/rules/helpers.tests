@@ -3,6 +3,14 @@ import ./design { Design }
 import ./job { Entry }
 import ./pitch { Hundredths }
 
+// A job on the sample.
+pub fn cutting(entries: [Entry]) -> Design {
+  var chosen = Design {}
+  chosen.start_cutting()
+  for entry in entries { chosen.enter(entry) }
+  chosen
+}
+
 // An entry that a person might make, or mistype.
 pub fn likely_entry(chosen: Design, edit rng: random.Rng) -> Entry {
   work = chosen.progress() else panic("there's a plan")

@@ -1,17 +1,10 @@
 import random
 import ./advice { Advice }
 import ./design { Design }
-import ./helpers { likely_entry }
+import ./helpers { cutting, likely_entry }
 import ./pitch
 import ./progress { Refusal }
 import ./tube { Stage }
-
-fn cutting(entries: [Entry]) -> Design {
-  var chosen = Design {}
-  chosen.start_cutting()
-  for entry in entries { chosen.enter(entry) }
-  chosen
-}
 
 test "Undo takes back the entries, last first, and stops at Start cutting" {
   entries: List<Entry> = [

@@ -41,8 +41,8 @@ test "with no pipe left, nothing is planned" {
   expect placed([500, 0, 300], "A-B", [0, 0]) == "---"
 }
 
-// A slow model, from the ticket's words. It tries every piece, or none, for every tube, and gives
-// the positions of the best set of tubes that can be cut.
+// A slow model of README.md's rule: as many tubes as can be cut, and of those the lowest. It tries
+// every piece, or none, for every tube, and gives the positions of the best set.
 fn model_planned(needs: [Size], stock: [Size]) -> List<Int> {
   var best = List<Int>()
   for choice in 0..(stock.size + 1).pow(needs.size) {

@@ -1,8 +1,8 @@
 import json
 import test_tabs { BrowserTab, css, open_tab }
 import ../helpers {
-  accounts, card, column, enter, one_long_piece, open_with, refusals, saw, size_from_f4,
-  start_cutting,
+  accounts, card, column, enter, one_long_piece, open_with, refusals, save_unheard_job, saw,
+  size_from_f4, start_cutting,
 }
 import ../rules/design { Design }
 
@@ -44,11 +44,9 @@ test "neither pointer nor keys turn a locked dial" {
 test "a tab that hasn't heard of the job can't change its notes or its pieces" {
   set_time_limit(120s)
   tab = open_tab("/")
-  var started = Design {}
-  started.start_cutting()
-  tab.store(:local, "design", json.encode(started), is_heard: false)
+  unheard = save_unheard_job(tab, [])
   tab.click(each("Hijaz", "Remove piece A"))
-  expect tab.stored(:local, "design") == json.encode(started)
+  expect tab.stored(:local, "design") == unheard
 }
 
 test "a piece that's added during a job is an entry, and Undo takes it back" {
@@ -158,12 +156,9 @@ test "if she thinks again, or the job can't be kept, nothing changes" {
 test "a cut that this tab hasn't heard of isn't lost by going back to the dials" {
   set_time_limit(120s)
   tab = start_cutting()
-  var unheard = Design {}
-  unheard.start_cutting()
-  unheard.enter(:sawn(65, 0, 657))
-  tab.store(:local, "design", json.encode(unheard), is_heard: false)
+  unheard = save_unheard_job(tab, [:sawn(65, 0, 657)])
   tab.click("Back to the dials")
-  expect tab.stored(:local, "shelf") == json.encode([unheard])
+  expect tab.stored(:local, "shelf") == "[{unheard}]"
   expect tab.texts(css(".sums b")) == ["A · 1,200 mm", "B · 1,141 mm", "C · 900 mm"]
 }
 

@@ -1,6 +1,6 @@
 import json
 import test_tabs { BrowserTab, css, wait }
-import ../helpers { column, fanfare, open_with }
+import ../helpers { column, dial, fanfare, open_with }
 import ../rules/design { Design }
 import ../rules/music { Mood }
 
@@ -61,15 +61,15 @@ test "a knob that's just been tapped can be tapped elsewhere, or dragged from th
   set_time_limit(120s)
   tab = open_with(roomy)
   tab.resize(390, 844)
-  dial = css("#size-dial svg")
+  knob = css("#size-dial svg")
   for (x, y, size) in [(0.0, -30.0, "18"), (21.0, -21.0, "24")] {
-    tab.finger_down(dial, x, y)
+    tab.finger_down(knob, x, y)
     tab.finger_up()
     expect tab.value("Size") == size
   }
 
-  tab.finger_down(dial, 21.0, -21.0)
-  tab.finger_move(dial, 40.0, 0.0)
+  tab.finger_down(knob, 21.0, -21.0)
+  tab.finger_move(knob, 40.0, 0.0)
   expect tab.value("Size") == "30"
 }
 
@@ -121,13 +121,10 @@ test "turning from one mood to another gives another chime" {
   expect lengths_in(tab, first) != lengths_in(tab, second)
 }
 
-// The large figure and the small line.
-fn size_dial(tab: BrowserTab) -> List<Text> { tab.texts(css("#size-dial :is(strong, small)")) }
-
 test "the Size dial of a set that's moved reads its longest tube, and says what she dialed" {
   tab = open_with(Design { stock: [1500] })
   expect column(tab, "Length") == ["301 mm", "268 mm", "246 mm", "232 mm", "213 mm", "201 mm"]
-  expect size_dial(tab) == ["301 mm", "you dialed 657 mm"]
+  expect dial(tab, "size") == ["301 mm", "you dialed 657 mm"]
 }
 
 fn longest_tube(chosen: Design) -> Text? {
@@ -139,18 +136,16 @@ test "the Size dial reads the plan's longest tube, or with no plan the one that 
   chosen = Design { stock: each([], [800], [1500], [3900]), size: each(0, 19, 36) }
   dialed = longest_tube(Design { ..chosen, stock: [12_000] }) else panic("that's plenty of pipe")
   tab = open_with(chosen)
-  [large, small] = size_dial(tab) else panic("a dial has two lines")
+  [large, small] = dial(tab, "size") else panic("a dial has two lines")
   expect large == (longest_tube(chosen) else dialed)
   expect if large == dialed { small.starts_with("down to") } else { small == "you dialed {dialed}" }
   expect tab.attribute("Size", "aria-valuetext") == "{large}, {small}"
 }
 
-fn tubes_dial(tab: BrowserTab) -> List<Text> { tab.texts(css("#count-dial :is(strong, small)")) }
-
 test "the Tubes dial of a set that lost notes reads the plan's count, and says what she dialed" {
   tab = open_with(Design { stock: [900] })
   expect column(tab, "Tube") == ["1 · D7", "2 · F♯7", "3 · A7", "4 · B7"]
-  expect tubes_dial(tab) == ["4", "you dialed 6"] and tab.value("Tubes") == "6"
+  expect dial(tab, "count") == ["4", "you dialed 6"] and tab.value("Tubes") == "6"
   tab.click("Remove piece A")
-  expect tubes_dial(tab) == ["6", "no set fits"]
+  expect dial(tab, "count") == ["6", "no set fits"]
 }

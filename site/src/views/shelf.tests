@@ -1,6 +1,6 @@
 import json
 import test_tabs { BrowserTab, css }
-import ../helpers { fanfare, open_with }
+import ../helpers { fanfare, open_with, shelved_pipe }
 
 with test_tabs
 
@@ -11,14 +11,12 @@ fn open_shelf() -> BrowserTab {
   tab
 }
 
-fn pipes(tab: BrowserTab) -> List<Text> { tab.texts(css("#shelf small")) }
-
 test "a design that's brought back changes places with the one on the bench" {
   tab = open_shelf()
   tab.click("Bring back design 2")
   expect tab.texts(css("#mood-dial strong")) == ["Solemn"]
   expect tab.has_text(css("#shelf li:last-child"), "Radiant, Major, 4 tubes")
-  expect pipes(tab) == [
+  expect tab.texts(css("#shelf small")) == [
     "3,900 mm of pipe, of which 333 mm rings at 942.00 Hz",
     "2,000 mm of pipe, of which 400 mm rings at 880.00 Hz",
   ]
@@ -28,10 +26,10 @@ test "a design is discarded only once she's said yes" {
   tab = open_shelf()
   tab.click("Discard design 1")
   tab.click("Cancel")
-  expect pipes(tab).size == 2
+  expect shelved_pipe(tab) == ["3,900", "0"]
   tab.click("Discard design 1")
   tab.click("Discard it")
-  expect pipes(tab) == ["0 mm of pipe, of which 400 mm rings at 942.00 Hz"]
+  expect tab.texts(css("#shelf small")) == ["0 mm of pipe, of which 400 mm rings at 942.00 Hz"]
 }
 
 test "the shelf fits a phone" {

@@ -1,7 +1,7 @@
-import json
 import test_tabs { BrowserTab, css, open_tab }
 import ../helpers {
-  accounts, card, column, enter, one_long_piece, refusals, saw, size_from_f4, start_cutting,
+  accounts, card, column, dial, enter, one_long_piece, refusals, save_unheard_job, saw,
+  size_from_f4, start_cutting,
 }
 import ../rules/design { Design }
 import ../rules/job { Entry }
@@ -67,12 +67,9 @@ test "a tab can't saw pipe, or a tube, that another has used without its hearing
   )
 
   tab = start_cutting()
-  var unheard = Design {}
-  unheard.start_cutting()
-  unheard.enter(used)
-  tab.store(:local, "design", json.encode(unheard), is_heard: false)
+  unheard = save_unheard_job(tab, [used])
   tab.click("Mark sawn: D5")
-  expect tab.stored(:local, "design") == json.encode(unheard)
+  expect tab.stored(:local, "design") == unheard
   expect refusals(tab) == ["That wasn't used. {reason}"]
 }
 
@@ -154,7 +151,7 @@ test "a tube that needs pipe keeps its note, and the piece that's offered gives 
     "1 of 6 tubes sawn. There's no pipe left for G5.",
     "One more piece of 440 mm would give every tube a place.",
   ]
-  expect tab.texts(css("#count-dial :is(strong, small)")) == ["6", "short of pipe"]
+  expect dial(tab, "count") == ["6", "short of pipe"]
   tab.click("Add it")
   expect column(tab, "From") == ["A", "A, sawn", "A", "A", "B", "C"]
     and not tab.is_visible("Add it")
@@ -268,12 +265,9 @@ test "a tab can't size the rest from a tube that another has scrapped without it
   tab = start_cutting()
   tab.click("Mark sawn: F4")
   enter(tab, "Measured pitch of F4", "354")
-  var unheard = Design {}
-  unheard.start_cutting()
-  for made in [Entry.sawn(65, 0, 657), :measured(65, 354.00), :scrapped(65)] { unheard.enter(made) }
-  tab.store(:local, "design", json.encode(unheard), is_heard: false)
+  unheard = save_unheard_job(tab, [:sawn(65, 0, 657), :measured(65, 354.00), :scrapped(65)])
   tab.click("Size the rest from this: F4")
-  expect tab.stored(:local, "design") == json.encode(unheard)
+  expect tab.stored(:local, "design") == unheard
   expect refusals(tab) == ["That wasn't used. The job has changed in another tab."]
 }
 

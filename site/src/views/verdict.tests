@@ -1,5 +1,5 @@
 import test_tabs { BrowserTab, css }
-import ../helpers { column, enter, fanfare, open_with }
+import ../helpers { column, dial, enter, fanfare, open_with }
 import ../rules/design { Design }
 
 with test_tabs
@@ -13,7 +13,7 @@ test "a set that's a millimeter too long moves up, and the missing piece brings 
   enter(tab, "Length of piece A", "1073")
   expect verdict(tab) == "Moved up 1 semitone, from A4 to A♯4, so that all 4 tubes fit your pipe."
   expect column(tab, "Length") == ["550 mm", "490 mm", "449 mm", "389 mm"]
-  expect tab.texts(css("#size-dial :is(strong, small)")) == ["550 mm", "you dialed 566 mm"]
+  expect dial(tab, "size") == ["550 mm", "you dialed 566 mm"]
   expect tab.is_visible("One more piece of 402 mm would give the set that you dialed.")
   tab.click("Add it")
   expect column(tab, "Length") == ["566 mm", "504 mm", "462 mm", "400 mm"]
@@ -25,7 +25,7 @@ test "a note is dropped when moving up isn't enough" {
   expect verdict(tab)
     == "4 tubes won't fit even at the top of the range, so 1 note is dropped. "
       + "The rest are moved up 19 semitones, from A4 to E6."
-  expect tab.texts(css("#count-dial :is(strong, small)")) == ["3", "you dialed 4"]
+  expect dial(tab, "count") == ["3", "you dialed 4"]
 }
 
 test "with no pipe there's no plan, and the page says how much to buy" {
