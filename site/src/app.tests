@@ -1,8 +1,7 @@
-import json
-import test_tabs { BrowserTab, css, open_blank_tab, open_tab, wait }
+import test_tabs { BrowserTab, css, open_tab }
 import ./helpers {
-  card, column, enabled_buttons, enter, fanfare, link_to, one_long_piece, open_with, refusals,
-  reload_with, saw, size_from_f4, start_cutting, tune_f4,
+  card, column, enter, fanfare, one_long_piece, open_with, refusals, reload_with, saw, size_from_f4,
+  start_cutting, tune_f4,
 }
 import ./rules/design { Design }
 
@@ -34,41 +33,6 @@ test "two tabs keep each other's changes" {
   enter(second, "Saw loss per cut", "1")
   expect second.texts(css(".sums b")) == ["A · 900 mm", "B · 350 mm"]
   expect column(first, "Length") == column(second, "Length")
-}
-
-// This shows every button: the set has to move up, a length is typed, and two designs are set
-// aside.
-fn fill_page(tab: BrowserTab) {
-  tab.store(:local, "design", json.encode(Design { ..fanfare, stock: [700, 600, 500] }))
-  tab.store(:local, "shelf", json.encode([fanfare, Design { kerf: 3 }]))
-  tab.reload()
-  tab.type("Length of another piece", "350")
-}
-
-// All that's saved, and all that the page says.
-fn outcome(tab: BrowserTab) -> (Text?, Text?, Text) {
-  (tab.stored(:local, "design"), tab.stored(:local, "shelf"), tab.screen())
-}
-
-fn outcome_after(tab: BrowserTab, press: fn()) -> (Text?, Text?, Text) {
-  fill_page(tab)
-  press()
-  outcome(tab)
-}
-
-test "a double click on any button saves and says just what one click does" {
-  set_time_limit(5m)
-  tab = open_tab("/")
-  fill_page(tab)
-
-  buttons = enabled_buttons(tab)
-  expect buttons.has("Add it") and buttons.has("Bring back design 2")
-  unlike = buttons.filter(button => {
-    outcome_after(tab, () => tab.double_click(button))
-      != outcome_after(tab, () => tab.click(button))
-  })
-
-  expect unlike == []
 }
 
 test "the largest chime fits a phone" {
@@ -154,36 +118,6 @@ test "a job with the longest and the shortest tubes fits a phone" {
   expect column(tab, "From").has("needs pipe") and fits_phone(tab)
 }
 
-test "a double click on a job's button saves and says just what one click does" {
-  set_time_limit(5m)
-  tab = start_cutting(Design { stock: [3201] })
-  saw(tab, "F4", 700)
-  enter(tab, "Measured pitch of F4", "308")
-  job = tab.stored(:local, "design") else panic("it's saved")
-  buttons = [
-    "Mark sawn: A4",
-    "Enter pitch of F4",
-    "Enter trim of F4",
-    "Scrap F4",
-    "Add it",
-    "Undo",
-    "Size the rest from this: F4",
-  ]
-  for button in buttons {
-    var outcomes = List<(Text?, Text?, Text)>()
-    for is_double in [false, true] {
-      tab.store(:local, "design", job)
-      tab.reload()
-      if not button.starts_with("Size the rest") { tab.type("Measured pitch of F4", "310") }
-      tab.type("Trimmed length of F4", "690")
-      if is_double { tab.double_click(button) } else { tab.click(button) }
-      outcomes.push(outcome(tab))
-    }
-
-    expect outcomes[0].0 != job and outcomes[1] == outcomes[0]
-  }
-}
-
 test "random use never breaks a job" {
   set_time_limit(120s)
   tab = open_tab("/")
@@ -257,124 +191,4 @@ test "a button at the foot of the window says why it waits where she can see tha
   tab.click(button)
   said = tab.bounding_box(css("#job [role=alert]"))
   expect said.y >= 0.0 and said.y + said.height <= F64(height)
-}
-
-test "a double click on Cancel doesn't turn the dial that's behind it" {
-  set_time_limit(120s)
-  tab = open_tab("/")
-  tab.resize(1280, 720)
-  enter(tab, "Test pitch", "900")
-  tab.visit(link_to(Design { stock: [3000, 2000] }))
-  tab.click("Discard design 1")
-  tab.double_click("Cancel")
-  for _ in 0..2 {
-    expect tab.texts(css("#mood-dial strong")) == ["Serene"]
-    tab.reload()
-  }
-}
-
-// The second half of a double tap is a little off the first, on whatever is there by then.
-fn tap_again(tab: BrowserTab, x: F64, y: F64) {
-  wait(150ms)
-  front = css(if tab.count(css("dialog[open]")) > 0 { "dialog[open]" } else { "html" })
-  box = tab.bounding_box(front)
-  tab.finger_down(front, x - box.x + 3.0, y - box.y - 3.0)
-  tab.finger_up()
-}
-
-fn double_tap(tab: BrowserTab, target: Str) {
-  tab.hover(target)
-  box = tab.bounding_box(target)
-  tab.tap(target)
-  tap_again(tab, box.x + box.width / 2.0, box.y + box.height / 2.0)
-}
-
-test "a double tap on Bring back doesn't turn the dial that takes its place" {
-  set_time_limit(120s)
-  tab = open_blank_tab()
-  tab.add_touch_screen()
-  tab.resize(390, 844)
-  tab.visit("/")
-  enter(tab, "Test pitch", "900")
-  tab.visit(link_to(Design {}))
-  double_tap(tab, "Bring back design 1")
-  for _ in 0..2 {
-    expect column(tab, "Length").size == 6 and column(tab, "Length")[0] == "642 mm"
-    tab.reload()
-  }
-}
-
-test "a double click on Enter trim doesn't say that the trim wasn't used" {
-  set_time_limit(120s)
-  tab = start_cutting()
-  tab.click("Mark sawn: F4")
-  tab.type("Trimmed length of F4", "650")
-  tab.double_click("Enter trim of F4")
-  expect column(tab, "Length")[0] == "650 mm" and refusals(tab) == []
-}
-
-// Each of these moves the page, or uncovers it: the presses that lead up to one, and then its own.
-const uncoverings: List<(List<Text>, Text)> = [
-  ([], "Dismiss"),
-  ([], "Bring back design 1"),
-  (["Discard design 1"], "Cancel"),
-  (["Discard design 1"], "Discard it"),
-  (["Dismiss", "Start cutting"], "Go to the saw"),
-  (["Dismiss", "Start cutting", "Mark sawn: F4", "Back to the dials"], "Use the sawn tubes too"),
-  (["Dismiss", "Start cutting", "Mark sawn: F4", "Back to the dials"], "Set the job aside"),
-]
-
-test "wherever the page moves to, a double click or tap does and says just what one does" {
-  set_time_limit(5m)
-  (width, height, is_touch) = each((1280, 720, false), (390, 844, true))
-  tab = open_tab("/")
-  tab.resize(width, height)
-  unlike = uncoverings.filter(((lead_up, button)) => {
-    outcomes = [false, true].map(is_double => {
-      tab.store(:local, "shelf", json.encode([Design { test_hertz: 900.00 }]))
-      reload_with(tab, "design", "damaged")
-      tab.scroll_by(css("html"), 0.0, -9000.0)
-      for earlier in lead_up { tab.click(earlier) }
-      match (is_touch, is_double) {
-        (false, false) => tab.click(button)
-        (false, true) => tab.double_click(button)
-        (true, false) => tab.tap(button)
-        (true, true) => double_tap(tab, button)
-      }
-
-      outcome(tab)
-    })
-
-    outcomes[0] != outcomes[1]
-  })
-
-  expect unlike.map(((_, button)) => button) == []
-}
-
-test "a double tap on any part of a dial turns it just as one tap does, though that moves the page" {
-  set_time_limit(5m)
-  (dial, has_notice) = (css("#size-dial svg"), each(false, true))
-  tab = open_tab("/")
-  tab.resize(each(390, 800), 1000)
-  unlike = [(0.0, -40.0), (30.0, -15.0), (-35.0, 10.0)].filter(((x, y)) => {
-    outcomes = [false, true].map(is_double => {
-      reload_with(tab, "design", if has_notice { "damaged" } else { json.encode(Design {}) })
-      box = tab.bounding_box(dial)
-      tab.finger_down(dial, x, y)
-      tab.finger_up()
-      if is_double {
-        tap_again(
-          tab,
-          box.x + box.width * (x + 50.0) / 100.0,
-          box.y + box.height * (y + 50.0) / 100.0,
-        )
-      }
-
-      outcome(tab)
-    })
-
-    outcomes[0] != outcomes[1]
-  })
-
-  expect unlike == []
 }

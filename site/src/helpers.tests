@@ -105,6 +105,7 @@ pub fn tune_f4(tab: BrowserTab) {
   tab.click("Enter trim of F4")
 }
 
+pub const roomy = Design { ..fanfare, stock: [9000] }
 pub const one_long_piece = Design { stock: [6000] }
 
 // F4 is sawn as planned and measured at 354 Hz, and the rest are sized from it.

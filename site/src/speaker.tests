@@ -4,9 +4,9 @@ import ./helpers {
 }
 import ./rules/design { Design }
 
-type Ear {}
+pub data Ear {}
 
-Ear is Speaker {
+pub Ear is Speaker {
   fn ring(self, _partials: [Partial], _pan: F64, _is_pressed: Bool) {}
   fn wake(self) {}
   fn blow(self, _wind: F64) {}
@@ -20,7 +20,7 @@ const fanfare_pitches = [439_511, 554_295, 659_657, 880_000]
 const full_fanfare = Design { ..fanfare, stock: [9000], count: 8 }
 const full_pitches: List<Int> = fanfare_pitches + [1_110_970, 1_316_761, 1_484_230, 1_758_044]
 
-fn heard() -> List<Int> { Speaker.ring.calls.map(call => call.args.partials[0].pitch) }
+pub fn heard() -> List<Int> { Speaker.ring.calls.map(call => call.args.partials[0].pitch) }
 
 test "the breeze is silent until asked for, plays the plan's pitches, and can be hushed"
     with test_tabs, Speaker = Ear {} {
@@ -43,13 +43,6 @@ test "a button rings its own tube, even while the breeze is hushed"
   tab.click("Ring C♯5")
   tab.click("Ring A4")
   expect heard() == [554_295, 439_511]
-}
-
-test "a double click rings twice, since each strike is heard" with test_tabs, Speaker = Ear {} {
-  set_time_limit(120s)
-  tab = start_cutting(fanfare)
-  tab.double_click(each("Ring A5", "Hear A5", css("#test-note")))
-  expect heard() == [880_000, 880_000]
 }
 
 test "each of eight tubes is rung by its button, its key and its picture"

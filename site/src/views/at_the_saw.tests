@@ -56,7 +56,7 @@ test "a piece that's added during a job is an entry, and Undo takes it back" {
   enter(tab, "Length of another piece", "350")
   enter(tab, "Length of another piece", "275")
   expect tab.value("Length of piece E") == "275" and tab.is_disabled("Length of piece E")
-  tab.double_click("Undo")
+  tab.click("Undo")
   expect tab.texts(css("#last-entry")) == ["Last entry: a piece of 350 mm added."]
   expect tab.texts(css(".sums b"))[2..] == ["C · 900 mm", "D · 350 mm"]
 }

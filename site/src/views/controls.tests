@@ -1,12 +1,9 @@
-import json
-import test_tabs { BrowserTab, css, wait }
-import ../helpers { column, dial, fanfare, open_with }
+import test_tabs { BrowserTab, css }
+import ../helpers { column, dial, open_with, roomy }
 import ../rules/design { Design }
 import ../rules/music { Mood }
 
 with test_tabs
-
-const roomy = Design { ..fanfare, stock: [9000] }
 
 // The middle of a dial is at (0, 0), and its edge is 50 away.
 fn point(tab: BrowserTab, x: F64, y: F64) { tab.point_at(css("#size-dial svg"), x, y) }
@@ -55,46 +52,6 @@ test "a drag straight across a knob turns it too" {
   tab.pointer_down()
   point(tab, 30.0, 0.0)
   expect tab.value("Size") == "30"
-}
-
-test "a knob that's just been tapped can be tapped elsewhere, or dragged from there, at once" {
-  set_time_limit(120s)
-  tab = open_with(roomy)
-  tab.resize(390, 844)
-  knob = css("#size-dial svg")
-  for (x, y, size) in [(0.0, -30.0, "18"), (21.0, -21.0, "24")] {
-    tab.finger_down(knob, x, y)
-    tab.finger_up()
-    expect tab.value("Size") == size
-  }
-
-  tab.finger_down(knob, 21.0, -21.0)
-  tab.finger_move(knob, 40.0, 0.0)
-  expect tab.value("Size") == "30"
-}
-
-test "a knob that has come under the pointer can be turned after half a second" {
-  set_time_limit(120s)
-  tab = open_with(Design {})
-  tab.resize(1280, 720)
-  tab.store(:local, "shelf", `[{"kerf":3}]`)
-  tab.click("Discard design 1")
-  box = tab.bounding_box("Cancel")
-  tab.click("Cancel")
-  page = tab.bounding_box(css("html"))
-  (gap, is_turned) = each((400ms, false), (600ms, true))
-  wait(gap)
-  tab.point_at(css("html"), box.x + box.width / 2.0 - page.x, box.y + box.height / 2.0 - page.y)
-  tab.pointer_down()
-  tab.pointer_up()
-  expect (tab.stored(:local, "design") != json.encode(Design {})) == is_turned
-}
-
-test "a double click on a knob or its label leaves it the keys as one click does" {
-  set_time_limit(120s)
-  tab = open_with(roomy)
-  tab.double_click(css("#size-dial {each("svg", "label")}"))
-  expect tab.is_focused("Size")
 }
 
 test "a knob is let go when a touch is interrupted" {

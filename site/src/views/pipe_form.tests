@@ -39,12 +39,6 @@ test "pieces are added, changed and removed" {
   expect column(tab, "From") == ["B", "A", "A", "A"]
 }
 
-test "a double click removes one piece" {
-  tab = open_with(fanfare)
-  tab.double_click("Remove piece A")
-  expect tab.count(css(".piece")) == 1
-}
-
 test "a piece that isn't a length isn't added" {
   tab = open_with(fanfare)
   tab.type("Length of another piece", each("", "0", "-5", "12.5", "long", "12001"))
