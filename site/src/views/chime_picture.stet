@@ -47,10 +47,11 @@ view Tube(chime: Hanging, hung: HungTube) {
   anchor = project(facing(rod.turn, chime) * @frame.radius, 0.0)
   struck_at = anchor + project(pendulum.offset * @frame.swing(), @frame.striker_drop)
 
+  // double_press.stet lets both halves of a double press through, since each is a strike.
   <g
     class="tube"
     role="presentation"
-    data-rings=""
+    data-rings-every-press=""
     on.click={garden.tap(hung.number)}
     transform="translate({anchor.x} {anchor.y}) rotate({lean(anchor, struck_at)})"
   >

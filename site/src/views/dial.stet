@@ -52,9 +52,11 @@ pub view Dial(
       disabled={is_locked}
       on.input={on.turn(value)}
     />
+    // A click gives the slider the focus, and double_press.stet keeps a second half from taking it.
     <svg
       viewBox="-50 -50 100 100"
       role="presentation"
+      data-focuses-field=""
       on.pointerdown={grab(event)}
       on.pointermove={follow(event)}
       on.pointerup={@holder = none}

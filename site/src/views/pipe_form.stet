@@ -142,7 +142,8 @@ view TestPieceFields() {
         rule="The test pitch is in hertz, from 20 to 10,000."
         on.enter={bench.change(it => it.test_hertz = value)}
       />
-      <button id="test-note" data-rings="" on.click={garden.tap_test_piece()}>
+      // double_press.stet lets both halves of a double press through, since each is a strike.
+      <button id="test-note" data-rings-every-press="" on.click={garden.tap_test_piece()}>
         <Icon name={icons.volume_2}/><span class="sr-only">"Hear the test piece: "</span>
         "{pitch.name_of(@note)}, {words.cents(pitch.cents_above(@heard, @note))}"
       </button>

@@ -8,11 +8,12 @@ pub view Player(chime: Hanging) {
   <div class="player">
     <div class="keys">
       for i, hung in chime.tubes {
+        // double_press.stet lets both halves of a double press through, since each is a strike.
         <button
           class="plain"
           class.ringing={(garden.drawn.rods.get(i)?.glow else 0.0) > 0.75}
           aria-label="Ring {name_of(hung.tube.note)}"
-          data-rings=""
+          data-rings-every-press=""
           on.click={garden.tap(hung.number)}
         >
           {name_of(hung.tube.note)}

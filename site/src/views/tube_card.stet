@@ -17,10 +17,11 @@ pub view TubeCard(work: Progress, number: Int, tube: Tube) {
     <div class="row">
       <h3>"{number} · {@name}"</h3>
       <Badge tube={tube}/>
+      // double_press.stet lets both halves of a double press through, since each is a strike.
       <button
         class="ghost icon end screen-only"
         aria-label="Hear {@name}"
-        data-rings=""
+        data-rings-every-press=""
         on.click={garden.tap(number)}
       >
         <Icon name={icons.volume_2}/>
