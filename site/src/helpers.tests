@@ -117,3 +117,18 @@ pub fn size_from_f4(tab: BrowserTab) {
 
 // What the page says in the job's section about a press that it hasn't carried out.
 pub fn refusals(tab: BrowserTab) -> List<Text> { tab.texts(css("#job [role=alert]")) }
+
+// Its notes are C4, E4, G4 and A4.
+pub const thin_pipe = Design { ..one_long_piece, test_length: 100, test_hertz: 300.00, size: 0 }
+
+// By what she measures, those are 96, 85, 78 and 74 mm.
+pub fn size_thin_pipe(tab: BrowserTab) {
+  saw(tab, "C4", 107)
+  enter(tab, "Measured pitch of C4", "209.63")
+  tab.click("Size the rest from this: C4")
+}
+
+// What the page says of the measurement in use.
+pub fn sizing(tab: BrowserTab) -> List<Text> { tab.texts(css("#sizing")) }
+
+pub const from_f4 = "The rest are sized from F4, at 657 mm and 354.00 Hz."

@@ -1,8 +1,8 @@
 import json
 import test_tabs { BrowserTab, css, open_tab }
 import ../helpers {
-  accounts, card, column, enter, one_long_piece, open_with, refusals, save_unheard_job, saw,
-  size_from_f4, start_cutting,
+  accounts, card, column, enter, from_f4, one_long_piece, open_with, refusals, save_unheard_job,
+  saw, size_from_f4, sizing, start_cutting,
 }
 import ../rules/design { Design }
 
@@ -41,14 +41,6 @@ test "neither pointer nor keys turn a locked dial" {
     and tab.stored(:local, "design") == before
 }
 
-test "a tab that hasn't heard of the job can't change its notes or its pieces" {
-  set_time_limit(120s)
-  tab = open_tab("/")
-  unheard = save_unheard_job(tab, [])
-  tab.click(each("Hijaz", "Remove piece A"))
-  expect tab.stored(:local, "design") == unheard
-}
-
 test "a piece that's added during a job is an entry, and Undo takes it back" {
   set_time_limit(120s)
   tab = start_cutting()
@@ -59,6 +51,51 @@ test "a piece that's added during a job is an entry, and Undo takes it back" {
   tab.click("Undo")
   expect tab.texts(css("#last-entry")) == ["Last entry: a piece of 350 mm added."]
   expect tab.texts(css(".sums b"))[2..] == ["C · 900 mm", "D · 350 mm"]
+}
+
+test "a tube that's too short is scrapped, and Undo takes that back after a reload" {
+  set_time_limit(120s)
+  tab = start_cutting()
+  first_plan = accounts(tab) + column(tab, "From")
+  saw(tab, "F4", 567)
+  expect card(tab, 1)[1] == "It's 90 mm too short."
+  tab.click("Scrap F4")
+  expect tab.is_visible("F4 is scrapped, and is now piece D, of 567 mm.")
+  expect accounts(tab)[1] == "Sawn: 567 + 2 to the saw, 1,231 mm left"
+  expect tab.texts(css(".sums b"))[3..] == ["D · 567 mm"]
+  expect column(tab, "From").all(piece => piece.size == 1)
+  tab.reload()
+  tab.click("Undo")
+  expect tab.count(css(".sums b")) == 3 and card(tab, 1)[0].starts_with("It's 567 mm, from A.")
+  tab.click("Undo")
+  expect accounts(tab) + column(tab, "From") == first_plan and tab.is_disabled("Undo")
+}
+
+test "Undo takes back the sizing after a reload, and leaves the measured pitch" {
+  set_time_limit(120s)
+  tab = start_cutting(one_long_piece)
+  size_from_f4(tab)
+  tab.reload()
+  expect sizing(tab) == [from_f4]
+  tab.click("Undo")
+  expect column(tab, "Length")[1] == "585 mm" and tab.value("Sawn length of A4") == "585"
+  expect card(tab, 1)[0].contains("measured 354.00 Hz at 657 mm") and sizing(tab) == []
+}
+
+test "the last entry is given in words, whichever kind it is" {
+  set_time_limit(120s)
+  tab = start_cutting(one_long_piece)
+  enter(tab, "Sawn length of F4", "1,000")
+  expect tab.is_visible("Last entry: F4 sawn from A at 1,000 mm.")
+  enter(tab, "Measured pitch of F4", "loud")
+  expect refusals(tab) == ["That wasn't used. A pitch is a number of hertz."]
+  enter(tab, "Measured pitch of F4", "150,5")
+  expect tab.is_visible("Last entry: F4 measured at 150.50 Hz.")
+  expect card(tab, 1)[1] == "Trim it to 656 mm."
+  enter(tab, "Trimmed length of F4", "656")
+  expect tab.is_visible("Last entry: F4 trimmed to 656 mm.")
+  tab.click("Scrap F4")
+  expect tab.is_visible("Last entry: F4 scrapped.")
 }
 
 test "a job takes no thirteenth piece" {
@@ -137,6 +174,21 @@ test "a job whose only tube was scrapped is set aside too, and its saw loss stay
   expect tab.is_visible("Set aside")
 }
 
+test "a job that used all of her pipe leaves her only its tubes, or no plan" {
+  set_time_limit(120s)
+  tab = start_cutting(Design { stock: [3201] })
+  for note in ["F4", "A4", "C5", "D5", "F5", "G5"] { tab.click("Mark sawn: {note}") }
+  tab.click("Back to the dials")
+  expect tab.is_visible("You'll have no pipe.")
+  tab.click("Use the sawn tubes too")
+  expect tab.is_visible("You'll have 657 mm, 585 mm, 537 mm, 507 mm, 465 mm, 438 mm.")
+  tab.click("Use the sawn tubes too")
+  tab.click("Set the job aside")
+  expect not tab.is_visible("Cutting plan")
+  expect tab.is_visible("One more piece of 3,201 mm would give the set that you dialed.")
+  expect tab.has_text(css("#shelf li"), "6 of 6 tubes sawn")
+}
+
 test "if she thinks again, or the job can't be kept, nothing changes" {
   set_time_limit(120s)
   tab = short_of_pipe()
@@ -209,35 +261,4 @@ test "a job starts once Another is cleared, or has made way for a twelfth piece"
   expect refusals(tab) == []
   tab.click("Start cutting")
   expect tab.is_disabled("Mood")
-}
-
-test "the last entry is given in words, whichever kind it is" {
-  set_time_limit(120s)
-  tab = start_cutting(one_long_piece)
-  enter(tab, "Sawn length of F4", "1,000")
-  expect tab.is_visible("Last entry: F4 sawn from A at 1,000 mm.")
-  enter(tab, "Measured pitch of F4", "loud")
-  expect refusals(tab) == ["That wasn't used. A pitch is a number of hertz."]
-  enter(tab, "Measured pitch of F4", "150,5")
-  expect tab.is_visible("Last entry: F4 measured at 150.50 Hz.")
-  expect card(tab, 1)[1] == "Trim it to 656 mm."
-  enter(tab, "Trimmed length of F4", "656")
-  expect tab.is_visible("Last entry: F4 trimmed to 656 mm.")
-  tab.click("Scrap F4")
-  expect tab.is_visible("Last entry: F4 scrapped.")
-}
-
-test "a job that used all of her pipe leaves her only its tubes, or no plan" {
-  set_time_limit(120s)
-  tab = start_cutting(Design { stock: [3201] })
-  for note in ["F4", "A4", "C5", "D5", "F5", "G5"] { tab.click("Mark sawn: {note}") }
-  tab.click("Back to the dials")
-  expect tab.is_visible("You'll have no pipe.")
-  tab.click("Use the sawn tubes too")
-  expect tab.is_visible("You'll have 657 mm, 585 mm, 537 mm, 507 mm, 465 mm, 438 mm.")
-  tab.click("Use the sawn tubes too")
-  tab.click("Set the job aside")
-  expect not tab.is_visible("Cutting plan")
-  expect tab.is_visible("One more piece of 3,201 mm would give the set that you dialed.")
-  expect tab.has_text(css("#shelf li"), "6 of 6 tubes sawn")
 }

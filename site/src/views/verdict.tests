@@ -1,5 +1,5 @@
 import test_tabs { BrowserTab, css }
-import ../helpers { column, dial, enter, fanfare, open_with }
+import ../helpers { accounts, card, column, dial, enter, fanfare, open_with, saw, start_cutting }
 import ../rules/design { Design }
 
 with test_tabs
@@ -85,4 +85,38 @@ test "the page blames her stock just when more pipe would help" {
   expect said.contains("Add some pipe") == (kept == 0 and with_plenty > 0)
   expect said.contains("Not even three") == (kept == 0 and with_plenty > 0)
   expect said.contains("under 80 mm") == (with_plenty < 8)
+}
+
+test "a job's verdict counts the tubes that are sawn" {
+  set_time_limit(120s)
+  tab = start_cutting()
+  expect verdict(tab) == "0 of 6 tubes sawn."
+  tab.click("Mark sawn: F4")
+  expect tab.texts(css("#verdict")) == ["1 of 6 tubes sawn."]
+}
+
+test "a tube that needs pipe keeps its note, and the piece that's offered gives it a place" {
+  set_time_limit(120s)
+  tab = start_cutting(Design { stock: [3201] })
+  tab.click("Mark sawn: A4")
+  saw(tab, "F4", 640)
+  tab.click("Scrap F4")
+  expect accounts(tab) == [
+    "A · 3,201 mm",
+    "Sawn: 585 + 640 + 4 to the saw, 1,972 mm left",
+    "To saw: 657 + 537 + 507 + 6 to the saw, 265 mm to spare",
+    "B · 640 mm",
+    "To saw: 465 + 2 to the saw, 173 mm to spare",
+  ]
+  expect column(tab, "From") == ["A", "A, sawn", "A", "A", "B", "needs pipe"]
+  expect card(tab, 6)
+    == ["It will be 438 mm. It rings at 785.6 Hz, 4¢ sharp.", "Find more pipe, and saw 438 mm."]
+  expect tab.texts(css("#verdict, #remedy")) == [
+    "1 of 6 tubes sawn. There's no pipe left for G5.",
+    "One more piece of 440 mm would give every tube a place.",
+  ]
+  expect dial(tab, "count") == ["6", "short of pipe"]
+  tab.click("Add it")
+  expect column(tab, "From") == ["A", "A, sawn", "A", "A", "B", "C"]
+    and not tab.is_visible("Add it")
 }
