@@ -13,6 +13,32 @@ test "a first visit shows a chime that fits" {
   expect tab.is_visible("All 6 tubes fit your pipe, just as you dialed them.")
 }
 
+test "README.md's example goes as it says" {
+  set_time_limit(120s)
+  tab = open_tab("/")
+  tab.click("Remove piece C")
+  enter(tab, "Length of piece A", "2000")
+  enter(tab, "Length of piece B", "1500")
+  enter(tab, "Test pitch", "880")
+  enter(tab, "Cut long by", "5")
+  tab.click("Hear it in the breeze")
+  expect column(tab, "Tube") == ["1 · F4", "2 · A4", "3 · C5", "4 · D5", "5 · F5", "6 · G5"]
+  expect column(tab, "From") == ["A", "A", "A", "B", "B", "B"]
+  expect column(tab, "Saw at") == ["640 mm", "571 mm", "524 mm", "495 mm", "454 mm", "429 mm"]
+  expect column(tab, "Length") == ["635 mm", "566 mm", "519 mm", "490 mm", "449 mm", "424 mm"]
+
+  tab.click("Start cutting")
+  tab.click("Mark sawn: F4")
+  expect card(tab, 1)[1] == "Trim it to 635 mm."
+  enter(tab, "Measured pitch of F4", "346")
+  expect card(tab, 1)[1] == "Trim it to 637 mm."
+  enter(tab, "Trimmed length of F4", "637")
+  expect card(tab, 1)[0].ends_with("It rings at 349.3 Hz, in tune.")
+  expect card(tab, 1)[1] == "It's right."
+  tab.click("Size the rest from this: F4")
+  expect column(tab, "Length") == ["637 mm", "568 mm", "520 mm", "491 mm", "450 mm", "425 mm"]
+}
+
 test "a printout has the plans and what they were made from, and no controls" {
   tab = open_with(fanfare)
   expect tab.is_visible("Your pipe") and tab.is_visible("Hear it in the breeze")
