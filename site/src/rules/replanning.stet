@@ -21,6 +21,8 @@ pub fn replan(tubes: [Tube], pieces: [Piece], pipe: Pipe) -> List<Tube> {
 
   stock = pieces.map(piece => piece.left)
   cuts = placing.place(needs, before, stock)
+
+  // Any way to cut them all is a packing, so `place` has found one if there is one.
   prove every way: List<packing.Cut> {
     if cuts_all(way, tubes, pieces, pipe) { packing.is_packing(way, needs, stock) }
   }
